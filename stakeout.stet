@@ -3,4 +3,5 @@
 // A panic would abort the field controller.
 must not panic
 
+import ./direction
 import ./grid

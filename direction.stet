@@ -1,0 +1,65 @@
+// Which way the corner lies. Angles are in tenths of a degree, clockwise from grid north.
+//
+// Floats are only used here, to point the way. They have no part in deciding arrival.
+
+import ./grid { GridPoint }
+
+const quarter_turn = 900
+const half_turn = 1800
+pub const full_turn = 3600
+
+pub type Bearing = Int where 0 <= it < full_turn
+
+// A turn to the right is positive, and one to the left is negative.
+pub type Turn = Int where -half_turn < it <= half_turn
+
+// How far to go east and north. West and south are negative.
+pub data Offset { east: F64, north: F64 }
+Offset is vector
+
+const mm_per_metre = 1000.0
+
+pub fn offset_m(from: GridPoint, to: GridPoint) -> Offset {
+  // Each part is right to a hundredth of a millimetre.
+  claim (result.east * 1000.0 - F64(to.easting_mm - from.easting_mm)).abs() <= 0.01
+  claim (result.north * 1000.0 - F64(to.northing_mm - from.northing_mm)).abs() <= 0.01
+
+  // Whole millimetres subtract exactly as floats, so the scaling comes last.
+  (in_millimetres(to) - in_millimetres(from)) / mm_per_metre
+}
+
+fn in_millimetres(point: GridPoint) -> Offset {
+  Offset { east: F64(point.easting_mm), north: F64(point.northing_mm) }
+}
+
+// The tangents of 0.05, 0.15, ... 89.95 degrees, where one tenth of a degree gives way to the next.
+// Searching these always gives an angle in range, which can't be proved of a rounded `atan2`.
+const step_tangents: List<F64> =
+  List.filled_by(quarter_turn, step => ((F64(step) + 0.5) / 10.0).to_radians().tan())
+
+// The bearing is to the nearest tenth of a degree. An offset of nothing has none.
+pub fn Offset.bearing(self) -> Bearing? {
+  claim (result is none) == (@east == 0.0 and @north == 0.0)
+
+  // It never points into the wrong quadrant.
+  claim if result is some(bearing) {
+    (if @east > 0.0 { bearing <= 1800 })
+      and (if @east < 0.0 { bearing >= 1800 or bearing == 0 })
+      and (if @north > 0.0 { bearing <= 900 or bearing >= 2700 })
+      and (if @north < 0.0 { 900 <= bearing <= 2700 })
+  }
+
+  if @east == 0.0 and @north == 0.0 { return none }
+
+  off_meridian = step_tangents.partition_point(tangent => tangent * @north.abs() < @east.abs())
+  off_north = if @north < 0.0 { half_turn - off_meridian } else { off_meridian }
+  if @east < 0.0 { (full_turn - off_north) % full_turn } else { off_north }
+}
+
+// Returns the shorter turn from a heading to a bearing. An about-turn is to the right.
+pub fn turn(heading: Bearing, bearing: Bearing) -> Turn {
+  claim (heading + result).floor_mod(3600) == bearing
+
+  to_the_right = (bearing - heading).floor_mod(full_turn)
+  if to_the_right > half_turn { to_the_right - full_turn } else { to_the_right }
+}

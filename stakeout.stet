@@ -9,12 +9,21 @@ import ./direction { Bearing, Offset, Turn, full_turn }
 import ./grid { GridPoint, Point, Zone, is_within }
 
 // A corner to stake out.
-pub data Target { zone: Zone, corner: Point }
+pub data Target {
+  zone: Zone,
+  corner: Point,
+  // The most that a fix's distance plus its precision may be, for it to count toward arrival.
+  tolerance_mm: Int,
+  // How many such fixes in a row make an arrival. It has to be at least 2.
+  fixes_needed: Int,
+}
 
 pub type BadTarget =
   // The zone's limits are the wrong way round, or beyond `max_coordinate_mm`.
   | invalid_zone
   | corner_outside_zone
+  | negative_tolerance
+  | too_few_fixes
 
 // One report from the receiver.
 pub data Fix {
@@ -27,6 +36,13 @@ pub data Fix {
 
 pub type BadFix = outside_zone | heading_out_of_range | negative_precision
 
+pub type Arrival =
+  // The corner may be farther away than the tolerance.
+  | seeking
+  // This fix is within tolerance, but there haven't been enough in a row.
+  | settling
+  | arrived
+
 pub data Guidance {
   // This is rounded up.
   distance_mm: Int,
@@ -36,17 +52,31 @@ pub data Guidance {
   turn_tenths: Turn,
   // How far to walk, in metres.
   offset_m: Offset,
+  arrival: Arrival,
 }
 
 // A loaded corner. It owns no memory, so C can keep it anywhere and needn't free it.
-pub type Stakeout { target: Target }
+pub type Stakeout {
+  target: Target,
+  // How many of the latest fixes were within tolerance. It stops counting at `fixes_needed`.
+  streak: Int = 0,
+  // Every fix since the corner was loaded, even the refused ones. Only proofs have this.
+  fixes: ProofOnly<List<Fix>> = proof_only([]),
+}
   claim target_problem(@target) is none
+  claim 0 <= @streak <= @target.fixes_needed and ends_with_good_fixes(@fixes, @streak, @target)
+  claim @streak == @target.fixes_needed or not ends_with_good_fixes(@fixes, @streak + 1, @target)
 
+// Call this again to change corners, or to start counting fixes afresh.
 export fn Stakeout.load(target: Target) -> Stakeout fails BadTarget {
   claim never allocates
   claim never frees
-  claim fails == not (target.zone.is_valid() and target.zone.contains(target.corner))
-  claim if succeeds { result.target == target }
+  claim succeeds
+    == (target.zone.is_valid()
+      and target.zone.contains(target.corner)
+      and target.tolerance_mm >= 0
+      and target.fixes_needed >= 2)
+  claim if succeeds { result.target == target and result.fixes.is_empty() }
 
   if target_problem(target) is some(problem) { fail problem }
   Stakeout { target }
@@ -55,15 +85,30 @@ export fn Stakeout.load(target: Target) -> Stakeout fails BadTarget {
 fn target_problem(target: Target) -> BadTarget? {
   if not target.zone.is_valid() { return :invalid_zone }
   if not target.zone.contains(target.corner) { return :corner_outside_zone }
+  if target.tolerance_mm < 0 { return :negative_tolerance }
+  if target.fixes_needed < 2 { return :too_few_fixes }
   none
 }
 
-// Call this once for each fix.
-export fn Stakeout.guide(self, fix: Fix) -> Guidance fails BadFix {
+// Call this once for each fix. One that's refused breaks a run of fixes within tolerance.
+export fn Stakeout.guide(edit self, fix: Fix) -> Guidance fails BadFix {
   claim never allocates
   claim never frees
   claim terminates
   claim succeeds == is_usable(fix, @target.zone)
+  claim @target == old @target and @fixes == old @fixes + [fix]
+
+  // Arrival is never reported while distance plus precision exceeds the tolerance.
+  claim if succeeds and result.arrival is :arrived {
+    result.distance_mm + fix.precision_mm <= @target.tolerance_mm
+  }
+
+  // It's reported exactly when enough fixes in a row have been within tolerance.
+  claim if succeeds {
+    (result.arrival is :arrived) == ends_with_good_fixes(@fixes, @target.fixes_needed, @target)
+  }
+
+  claim if succeeds { (result.arrival is :seeking) == not is_good(fix, @target) }
 
   // The distance is the true one, rounded up.
   claim if succeeds {
@@ -77,7 +122,18 @@ export fn Stakeout.guide(self, fix: Fix) -> Guidance fails BadFix {
     (fix.heading_tenths + result.turn_tenths).floor_mod(3600) == result.bearing_tenths
   }
 
-  if fix_problem(fix, @target.zone) is some(problem) { fail problem }
+  @fixes = proof_only(@fixes + [fix])
+  if fix_problem(fix, @target.zone) is some(problem) {
+    @streak = 0
+    fail problem
+  }
+
+  distance_mm = grid.distance_mm(fix.position, @target.corner)
+  if distance_mm > @target.tolerance_mm - fix.precision_mm {
+    @streak = 0
+  } else if @streak < @target.fixes_needed {
+    @streak += 1
+  }
 
   // A compass that rounds 359.96 degrees gives 3600, which is north.
   heading = fix.heading_tenths % full_turn
@@ -85,10 +141,11 @@ export fn Stakeout.guide(self, fix: Fix) -> Guidance fails BadFix {
   bearing = offset_m.bearing() else heading
 
   Guidance {
-    distance_mm: grid.distance_mm(fix.position, @target.corner),
+    distance_mm,
     bearing_tenths: bearing,
     turn_tenths: direction.turn(heading, bearing),
     offset_m,
+    arrival: arrival(@streak, @target.fixes_needed),
   }
 }
 
@@ -99,9 +156,24 @@ fn fix_problem(fix: Fix, zone: Zone) -> BadFix? {
   none
 }
 
+fn arrival(streak: Int, fixes_needed: Int) -> Arrival {
+  if streak == 0 { :seeking } else if streak < fixes_needed { :settling } else { :arrived }
+}
+
 spec fn is_usable(fix: Fix, zone: Zone) -> Bool {
   zone.south_west.easting_mm <= fix.position.easting_mm <= zone.north_east.easting_mm
     and zone.south_west.northing_mm <= fix.position.northing_mm <= zone.north_east.northing_mm
     and 0 <= fix.heading_tenths <= 3600
     and fix.precision_mm >= 0
+}
+
+// Whether the corner is within tolerance of a fix, even after allowing for its precision.
+spec fn is_good(fix: Fix, target: Target) -> Bool {
+  is_usable(fix, target.zone)
+    and is_within(fix.position, target.corner, target.tolerance_mm - fix.precision_mm)
+}
+
+spec fn ends_with_good_fixes(fixes: [Fix], count: Int, target: Target) -> Bool {
+  0 <= count <= fixes.size
+    and every i in fixes.size - count..fixes.size { is_good(fixes[i], target) }
 }

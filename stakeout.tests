@@ -4,7 +4,7 @@ fn point(easting_mm: Int, northing_mm: Int) -> Point { Point { easting_mm, north
 
 const utm = Zone { south_west: point(0, 0), north_east: point(1_000_000_000, 10_000_000_000) }
 const corner = point(500_000_000, 4_650_000_000)
-const target = Target { zone: utm, corner }
+const target = Target { zone: utm, corner, tolerance_mm: 30, fixes_needed: 3 }
 
 // A fix that's this far east and north of the corner.
 fn fix_at(east_mm: Int, north_mm: Int, heading_tenths: Int = 0, precision_mm: Int = 0) -> Fix {
@@ -13,7 +13,7 @@ fn fix_at(east_mm: Int, north_mm: Int, heading_tenths: Int = 0, precision_mm: In
 }
 
 test "a walker who faces east, with the corner to the north-west, turns left" {
-  stakeout = Stakeout.load(target)
+  var stakeout = Stakeout.load(target)
   guidance = stakeout.guide(fix_at(3000, -4000, heading_tenths: 900))
   expect guidance.distance_mm == 5000
   expect guidance.bearing_tenths == 3231 and guidance.turn_tenths == -1269
@@ -21,13 +21,13 @@ test "a walker who faces east, with the corner to the north-west, turns left" {
 }
 
 test "a walker who is exactly on the corner isn't turned" {
-  stakeout = Stakeout.load(target)
+  var stakeout = Stakeout.load(target)
   guidance = stakeout.guide(fix_at(0, 0, heading_tenths: 1234))
   expect guidance.distance_mm == 0 and guidance.bearing_tenths == 1234 and guidance.turn_tenths == 0
 }
 
 test "a heading of 360 degrees is north" {
-  stakeout = Stakeout.load(target)
+  var stakeout = Stakeout.load(target)
   expect stakeout.guide(fix_at(-10, 0, heading_tenths: 3600)).turn_tenths == 900
   expect stakeout.guide(fix_at(0, 0, heading_tenths: 3600)).bearing_tenths == 0
 }
@@ -35,14 +35,14 @@ test "a heading of 360 degrees is north" {
 test "a walker is guided right across the largest zone" {
   limit = max_coordinate_mm
   zone = Zone { south_west: point(-limit, -limit), north_east: point(limit, limit) }
-  stakeout = Stakeout.load(Target { ..target, zone, corner: zone.north_east })
+  var stakeout = Stakeout.load(Target { ..target, zone, corner: zone.north_east })
   guidance = stakeout.guide(Fix { ..fix_at(0, 0), position: zone.south_west })
   expect guidance.distance_mm == 2_828_427_124_747 and guidance.bearing_tenths == 450
   expect guidance.offset_m == Offset { east: 2e9, north: 2e9 }
 }
 
 test "a bad fix is refused, with the reason" {
-  stakeout = Stakeout.load(target)
+  var stakeout = Stakeout.load(target)
   position = each(point(-1, 0), point(0, 10_000_000_001), point(Int.min_value(), Int.max_value()))
   expect stakeout.guide(Fix { ..fix_at(0, 0), position }) fails :outside_zone
   expect stakeout.guide(fix_at(0, 0, heading_tenths: each(-1, 3601))) fails :heading_out_of_range
@@ -55,4 +55,86 @@ test "a bad target is refused, with the reason" {
 
   swapped = point(corner.northing_mm, corner.easting_mm)
   expect Stakeout.load(Target { ..target, corner: swapped }) fails :corner_outside_zone
+  expect Stakeout.load(Target { ..target, tolerance_mm: -1 }) fails :negative_tolerance
+  expect Stakeout.load(Target { ..target, fixes_needed: each(1, 0, -1) }) fails :too_few_fixes
+}
+
+// What each fix of a walk gets, as words.
+fn arrivals(walk: [Fix], fixes_needed: Int = 3) -> Text {
+  var stakeout = Stakeout.load(Target { ..target, fixes_needed }), words = List<Text>()
+  for fix in walk {
+    word = stakeout.guide(fix).arrival.name catch _ { "refused" }
+    words.push(word)
+  }
+
+  words.join(" ")
+}
+
+const good = fix_at(3, 4, precision_mm: 10)
+
+test "arrival takes several fixes in a row, and lasts while they do" {
+  expect arrivals([fix_at(900, 0), good, good, good, good])
+    == "seeking settling settling arrived arrived"
+}
+
+test "one stray or imprecise fix ends an arrival, and the count starts again" {
+  bad = each(
+    fix_at(31, 0),
+    fix_at(0, 0, precision_mm: 31),
+    fix_at(9, 0, precision_mm: Int.max_value()),
+  )
+  expect arrivals([good, good, good, bad, good, good, good])
+    == "settling settling arrived seeking settling settling arrived"
+}
+
+test "a refused fix breaks a run" {
+  bad = each(
+    fix_at(0, 0, heading_tenths: -1),
+    fix_at(0, 0, precision_mm: -1),
+    fix_at(-500_000_001, 0),
+  )
+  expect arrivals([good, good, bad, good, good, good])
+    == "settling settling refused settling settling arrived"
+}
+
+test "a fix exactly at the tolerance counts, and one a fraction of a millimetre over doesn't" {
+  expect arrivals([fix_at(12, 16, precision_mm: 10)]) == "settling"
+  expect arrivals([fix_at(20, 1, precision_mm: 10)]) == "seeking"  // 20.025 mm away
+}
+
+test "a distance whose square wraps to 0 in 64 bits isn't an arrival" {
+  far = fix_at(0, 1 << 32)
+  expect arrivals([far, far, far]) == "seeking seeking seeking"
+}
+
+// These are small, so that generated fixes fall on both sides of the tolerance.
+type Stray = Int where -20 <= it <= 20
+type Precision = Int where -1 <= it <= 20
+type FixesNeeded = Int where 2 <= it <= 5
+
+test "arrival agrees with a plain model" (
+  steps: List<(Stray, Stray, Precision)>,
+  fixes_needed: FixesNeeded,
+) {
+  var walk = List<Fix>(), passes = List<Bool>(), expected = List<Text>()
+  for (east, north, precision) in steps {
+    walk.push(fix_at(east, north, precision_mm: precision))
+    is_close = F64(east * east + north * north).sqrt() + F64(precision) <= 30.0
+    passes.push(precision >= 0 and is_close)
+
+    has_arrived = passes.last_items(fixes_needed).count(passed => passed) == fixes_needed
+    expected.push(
+      if precision < 0 {
+        "refused"
+      } else if has_arrived {
+        "arrived"
+      } else if is_close {
+        "settling"
+      } else {
+        "seeking"
+      }
+    )
+  }
+
+  expect arrivals(walk, fixes_needed) == expected.join(" ")
 }

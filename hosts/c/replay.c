@@ -1,0 +1,144 @@
+// Replays a walk from standard input, and prints what the guidance screen would show for each fix.
+// walk.txt is an example. Each line is blank, a comment that begins with #, or one of these:
+//
+//   zone MIN_EASTING MIN_NORTHING MAX_EASTING MAX_NORTHING
+//   corner EASTING NORTHING TOLERANCE FIXES_NEEDED
+//   fix EASTING NORTHING HEADING PRECISION
+//
+// Headings are in tenths of a degree, and lengths are in millimetres. A zone applies to the corners
+// that come after it.
+
+#define _POSIX_C_SOURCE 200809L
+
+#include <errno.h>
+#include <stdio.h>
+#include <stdlib.h>
+#include <string.h>
+
+#include "stakeout.h"
+
+static const char *const target_problems[] = {
+    [stakeout_BadTarget_invalid_zone] = "the zone's limits are invalid",
+    [stakeout_BadTarget_corner_outside_zone] = "the corner is outside the zone",
+    [stakeout_BadTarget_negative_tolerance] = "the tolerance is negative",
+    [stakeout_BadTarget_too_few_fixes] = "arrival needs at least 2 fixes",
+};
+
+static const char *const fix_problems[] = {
+    [stakeout_BadFix_outside_zone] = "the fix is outside the zone",
+    [stakeout_BadFix_heading_out_of_range] = "the heading is out of range",
+    [stakeout_BadFix_negative_precision] = "the precision is negative",
+};
+
+static const char *const arrivals[] = {
+    [stakeout_Arrival_seeking] = "seeking",
+    [stakeout_Arrival_settling] = "settling",
+    [stakeout_Arrival_arrived] = "ARRIVED",
+};
+
+typedef struct {
+  bool has_zone, has_corner;
+  stakeout_Zone zone;
+  stakeout_Stakeout stakeout;
+} Controller;
+
+// Returns what's wrong with the corner, or NULL if it was loaded.
+static const char *load_corner(Controller *controller, const stakeout_Target *target) {
+  stakeout_StakeoutOrBadTarget loaded = stakeout_Stakeout_load(target);
+  if (loaded.kind != stakeout_StakeoutOrBadTarget_ok) return target_problems[loaded.failed];
+
+  controller->stakeout = loaded.ok;
+  controller->has_corner = true;
+  return NULL;
+}
+
+static void show_fix(Controller *controller, const stakeout_Fix *fix) {
+  stakeout_GuidanceOrBadFix answer = stakeout_Stakeout_guide(&controller->stakeout, fix);
+  if (answer.kind != stakeout_GuidanceOrBadFix_ok) {
+    printf("refused: %s\n", fix_problems[answer.failed]);
+    return;
+  }
+
+  stakeout_Guidance guidance = answer.ok;
+  int64_t turn = guidance.turn_tenths;
+  const char *side = turn < 0 ? "left" : turn > 0 ? "right" : "ahead";
+  printf("%7.3f m  bearing %5.1f  %-5s %5.1f  north %+7.3f  east %+7.3f  %s\n",
+         guidance.distance_mm / 1000.0, guidance.bearing_tenths / 10.0, side, llabs(turn) / 10.0,
+         guidance.offset_m.north, guidance.offset_m.east, arrivals[guidance.arrival]);
+}
+
+static const char blanks[] = " \t\r\n";
+
+// Reads the rest of the line that strtok is on, which has to be just four whole numbers.
+static bool read_numbers(int64_t numbers[4]) {
+  for (int i = 0; i < 4; i++) {
+    char *word = strtok(NULL, blanks), *end;
+    if (!word) return false;
+    errno = 0;
+    numbers[i] = strtoll(word, &end, 10);
+    if (errno || *end) return false;
+  }
+
+  return !strtok(NULL, blanks);
+}
+
+// Returns what's wrong with the line, or NULL. A refused fix is shown, and the walk goes on.
+static const char *replay_line(Controller *controller, char *line) {
+  const char *keyword = strtok(line, blanks);
+  if (!keyword || keyword[0] == '#') return NULL;
+
+  int64_t numbers[4];
+  if (!read_numbers(numbers)) return "expected a keyword and four whole numbers";
+  stakeout_Point point = {.easting_mm = numbers[0], .northing_mm = numbers[1]};
+
+  if (strcmp(keyword, "zone") == 0) {
+    stakeout_Point north_east = {.easting_mm = numbers[2], .northing_mm = numbers[3]};
+    controller->zone = (stakeout_Zone){.south_west = point, .north_east = north_east};
+    controller->has_zone = true;
+    return NULL;
+  }
+
+  if (strcmp(keyword, "corner") == 0) {
+    if (!controller->has_zone) return "a zone has to come before a corner";
+    stakeout_Target target = {
+        .zone = controller->zone,
+        .corner = point,
+        .tolerance_mm = numbers[2],
+        .fixes_needed = numbers[3],
+    };
+    return load_corner(controller, &target);
+  }
+
+  if (strcmp(keyword, "fix") == 0) {
+    if (!controller->has_corner) return "a corner has to come before a fix";
+    stakeout_Fix fix = {.position = point, .heading_tenths = numbers[2], .precision_mm = numbers[3]};
+    show_fix(controller, &fix);
+    return NULL;
+  }
+
+  return "expected zone, corner or fix";
+}
+
+int main(void) {
+  Controller controller = {0};
+  char *line = NULL;
+  size_t capacity = 0, line_number = 0;
+  const char *problem = NULL;
+  while (!problem && getline(&line, &capacity, stdin) != -1) {
+    line_number++;
+    problem = replay_line(&controller, line);
+  }
+
+  free(line);
+  if (problem) {
+    fprintf(stderr, "replay: line %zu: %s\n", line_number, problem);
+    return 1;
+  }
+
+  if (!feof(stdin) || fflush(stdout) != 0 || ferror(stdout)) {
+    perror("replay");
+    return 1;
+  }
+
+  return 0;
+}

@@ -111,7 +111,11 @@ static const char *replay_line(Controller *controller, char *line) {
 
   if (strcmp(keyword, "fix") == 0) {
     if (!controller->has_corner) return "a corner has to come before a fix";
-    stakeout_Fix fix = {.position = point, .heading_tenths = numbers[2], .precision_mm = numbers[3]};
+    stakeout_Fix fix = {
+        .position = point,
+        .heading_tenths = numbers[2],
+        .precision_mm = numbers[3],
+    };
     show_fix(controller, &fix);
     return NULL;
   }

@@ -1,0 +1,136 @@
+// Sends the built library a million random fixes, in the largest zone that it allows. Each answer
+// is checked against the rules, and the heap is watched throughout.
+
+#include <math.h>
+#include <stdio.h>
+#include <stdlib.h>
+
+#include "stakeout.h"
+
+#define CHECK(rule)                                              \
+  do {                                                           \
+    if (!(rule)) {                                               \
+      fprintf(stderr, "line %d: failed: %s\n", __LINE__, #rule); \
+      exit(1);                                                   \
+    }                                                            \
+  } while (0)
+
+// The linker's --wrap sends every call of these functions here, including any from the library.
+static volatile long heap_calls;
+
+#define COUNT_CALLS(type, name, parameters, arguments) \
+  type __real_##name parameters;                       \
+  type __wrap_##name parameters {                      \
+    heap_calls++;                                      \
+    return __real_##name arguments;                    \
+  }
+
+COUNT_CALLS(void *, malloc, (size_t size), (size))
+COUNT_CALLS(void *, calloc, (size_t count, size_t size), (count, size))
+COUNT_CALLS(void *, realloc, (void *block, size_t size), (block, size))
+COUNT_CALLS(void, free, (void *block), (block))
+
+enum { corner_count = 1000, fixes_per_corner = 1000 };
+
+// This is xorshift with a fixed seed, so that a failure repeats.
+static int64_t between(int64_t low, int64_t high) {
+  static uint64_t state = 1;
+  state ^= state << 13;
+  state ^= state >> 7;
+  state ^= state << 17;
+  return low + (int64_t)(state % (uint64_t)(high - low + 1));
+}
+
+// Most numbers are near the middle. A few are far off, or as extreme as C can pass.
+static int64_t scatter(int64_t middle, int64_t spread) {
+  switch (between(0, 99)) {
+    case 0: return INT64_MIN;
+    case 1: return INT64_MAX;
+    case 2 ... 5: return between(-stakeout_max_coordinate_mm, stakeout_max_coordinate_mm);
+    default: return between(middle - spread, middle + spread);
+  }
+}
+
+static bool is_in_zone(int64_t coordinate) {
+  return -stakeout_max_coordinate_mm <= coordinate && coordinate <= stakeout_max_coordinate_mm;
+}
+
+static bool is_within(__int128 east, __int128 north, __int128 reach) {
+  return reach >= 0 && east * east + north * north <= reach * reach;
+}
+
+static void check_directions(stakeout_Guidance guidance, int64_t east, int64_t north,
+                             int64_t heading) {
+  CHECK(is_within(east, north, guidance.distance_mm));
+  CHECK(!is_within(east, north, guidance.distance_mm - 1));
+  CHECK(llround(guidance.offset_m.east * 1000) == east);
+  CHECK(llround(guidance.offset_m.north * 1000) == north);
+
+  double bearing = east || north ? atan2(east, north) * 1800 / M_PI : heading;
+  CHECK(0 <= guidance.bearing_tenths && guidance.bearing_tenths < 3600);
+  CHECK(fabs(remainder(guidance.bearing_tenths - bearing, 3600)) <= 0.500001);
+  CHECK(-1800 < guidance.turn_tenths && guidance.turn_tenths <= 1800);
+  CHECK(fabs(remainder(heading + guidance.turn_tenths - bearing, 3600)) <= 0.500001);
+}
+
+// Returns how many of the fixes were arrivals.
+static long walk_around(stakeout_Target target) {
+  stakeout_StakeoutOrBadTarget loaded = stakeout_Stakeout_load(&target);
+  CHECK(loaded.kind == stakeout_StakeoutOrBadTarget_ok);
+
+  long arrivals = 0, in_a_row = 0;
+  for (int i = 0; i < fixes_per_corner; i++) {
+    stakeout_Fix fix;
+    fix.position.easting_mm = scatter(target.corner.easting_mm, 20);
+    fix.position.northing_mm = scatter(target.corner.northing_mm, 20);
+    fix.heading_tenths = scatter(1800, 1801);
+    fix.precision_mm = scatter(10, 11);
+    stakeout_GuidanceOrBadFix answer = stakeout_Stakeout_guide(&loaded.ok, &fix);
+
+    bool is_usable = is_in_zone(fix.position.easting_mm) && is_in_zone(fix.position.northing_mm) &&
+                     0 <= fix.heading_tenths && fix.heading_tenths <= 3600 && fix.precision_mm >= 0;
+    CHECK((answer.kind == stakeout_GuidanceOrBadFix_ok) == is_usable);
+    if (!is_usable) {
+      in_a_row = 0;
+      continue;
+    }
+
+    int64_t east = target.corner.easting_mm - fix.position.easting_mm;
+    int64_t north = target.corner.northing_mm - fix.position.northing_mm;
+    check_directions(answer.ok, east, north, fix.heading_tenths);
+
+    in_a_row = is_within(east, north, target.tolerance_mm - fix.precision_mm) ? in_a_row + 1 : 0;
+    CHECK((answer.ok.arrival == stakeout_Arrival_seeking) == (in_a_row == 0));
+    CHECK((answer.ok.arrival == stakeout_Arrival_arrived) == (in_a_row >= target.fixes_needed));
+    arrivals += answer.ok.arrival == stakeout_Arrival_arrived;
+  }
+
+  return arrivals;
+}
+
+int main(void) {
+  int64_t limit = stakeout_max_coordinate_mm;
+  stakeout_Target target = {
+      .zone.south_west = {.easting_mm = -limit, .northing_mm = -limit},
+      .zone.north_east = {.easting_mm = limit, .northing_mm = limit},
+  };
+
+  long arrivals = 0;
+  for (int i = 0; i < corner_count; i++) {
+    // Some corners are on the zone's edges, so that fixes stray over them.
+    target.corner.easting_mm = i % 5 ? between(-limit, limit) : limit;
+    target.corner.northing_mm = i % 7 ? between(-limit, limit) : -limit;
+    target.tolerance_mm = between(0, 60);
+    target.fixes_needed = between(2, 5);
+    arrivals += walk_around(target);
+  }
+
+  CHECK(arrivals > 10000);
+  CHECK(heap_calls == 0);
+
+  // This shows that the heap really was being watched.
+  void *volatile block = malloc(1);
+  free(block);
+  CHECK(heap_calls == 2);
+  return 0;
+}

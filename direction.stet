@@ -24,6 +24,12 @@ pub fn offset_m(from: GridPoint, to: GridPoint) -> Offset {
   claim (result.east * 1000.0 - F64(to.easting_mm - from.easting_mm)).abs() <= 0.01
   claim (result.north * 1000.0 - F64(to.northing_mm - from.northing_mm)).abs() <= 0.01
 
+  // Even a single millimetre keeps its sign, which the bearing's quadrant depends on.
+  claim if to.easting_mm > from.easting_mm { result.east > 0.0009 }
+  claim if to.easting_mm < from.easting_mm { result.east < -0.0009 }
+  claim if to.northing_mm > from.northing_mm { result.north > 0.0009 }
+  claim if to.northing_mm < from.northing_mm { result.north < -0.0009 }
+
   // Whole millimetres subtract exactly as floats, so the scaling comes last.
   (in_millimetres(to) - in_millimetres(from)) / mm_per_metre
 }

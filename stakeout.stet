@@ -122,6 +122,19 @@ export fn Stakeout.guide(edit self, fix: Fix) -> Guidance fails BadFix {
     (fix.heading_tenths + result.turn_tenths).floor_mod(3600) == result.bearing_tenths
   }
 
+  // The offsets lead to the corner, and the bearing is never in the wrong quadrant.
+  spec east_mm = (old @target).corner.easting_mm - fix.position.easting_mm
+  spec north_mm = (old @target).corner.northing_mm - fix.position.northing_mm
+  claim if succeeds { (result.offset_m.east * 1000.0 - F64(east_mm)).abs() <= 0.01 }
+  claim if succeeds {
+    (result.offset_m.north * 1000.0 - F64(north_mm)).abs() <= 0.01
+  }
+
+  claim if succeeds and east_mm > 0 { result.bearing_tenths <= 1800 }
+  claim if succeeds and east_mm < 0 { not 0 < result.bearing_tenths < 1800 }
+  claim if succeeds and north_mm > 0 { not 900 < result.bearing_tenths < 2700 }
+  claim if succeeds and north_mm < 0 { 900 <= result.bearing_tenths <= 2700 }
+
   @fixes = proof_only(@fixes + [fix])
   if fix_problem(fix, @target.zone) is some(problem) {
     @streak = 0

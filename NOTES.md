@@ -16,3 +16,16 @@
 4. The distance is right anywhere in the zone, with no overflow, and other coordinates are refused.
 5. A call for a fix never allocates or frees memory.
 6. No number that the controller passes can crash it or hang it.
+
+## Other rules
+- A zone's edges are part of it. Its limits may be negative, and up to a million kilometres from
+  the origin.
+- A corner is refused if it's outside its zone, or its tolerance is negative. A tolerance of 0 is allowed.
+- A refused fix breaks a run, whatever was wrong with it. So a controller that has no heading has
+  to pass its last one.
+- Arrival doesn't latch: one fix that's out of tolerance ends it, and the count starts again.
+- Loading a corner, even the same one, starts the count again. Do that after an outage.
+- A heading of 3600 is north. Headings have to be from grid north, and not magnetic or true north.
+- Exactly on the corner, the bearing is the heading, and the turn is 0.
+- The replay program shows a refused fix and goes on. It stops with exit code 1 at a refused corner
+  or a line that it can't read.

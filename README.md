@@ -1,4 +1,82 @@
 # Stakeout
 
 A library that a C field controller calls on each position fix, to guide a surveyor to a property
-corner. SPEC.md describes it.
+corner. It gives the distance, the bearing, the turn to make, the offsets to walk, and whether the
+surveyor has arrived. It never touches the heap.
+
+## Try it
+
+This builds the library, and replays [a short walk](hosts/c/walk.txt) through
+[a small C caller](hosts/c/replay.c).
+
+    stet release --lib c stakeout.stet -o dist/c
+    cc -O2 -iquote dist/c hosts/c/replay.c dist/c/libstakeout.a -pthread -o dist/replay
+    dist/replay < hosts/c/walk.txt
+
+It prints a line for each fix. These are the first and the last:
+
+      5.000 m  bearing 323.1  left  126.9  north  +4.000  east  -3.000  seeking
+      0.000 m  bearing 180.0  ahead   0.0  north  +0.000  east  +0.000  ARRIVED
+
+## Call it
+
+Load a corner, and then call `guide` once for each fix. The generated stakeout.h has every type,
+and the reasons for which a corner or a fix is refused.
+
+```c
+#include <stdio.h>
+#include "stakeout.h"
+
+int main(void) {
+  stakeout_Target target = {
+      .zone.south_west = {.easting_mm = 0, .northing_mm = 0},
+      .zone.north_east = {.easting_mm = 1000000000, .northing_mm = 10000000000},
+      .corner = {.easting_mm = 500000000, .northing_mm = 4650000000},
+      .tolerance_mm = 30,
+      .fixes_needed = 3,
+  };
+  stakeout_StakeoutOrBadTarget loaded = stakeout_Stakeout_load(&target);
+  if (loaded.kind != stakeout_StakeoutOrBadTarget_ok) return 1;  // loaded.failed says why.
+  stakeout_Stakeout stakeout = loaded.ok;
+
+  stakeout_Fix fix = {
+      .position = {.easting_mm = 500003000, .northing_mm = 4649996000},
+      .heading_tenths = 900,
+      .precision_mm = 14,
+  };
+  stakeout_GuidanceOrBadFix answer = stakeout_Stakeout_guide(&stakeout, &fix);
+  if (answer.kind != stakeout_GuidanceOrBadFix_ok) return 1;  // answer.failed says why.
+
+  // Prints "5000 mm, turn -126.9".
+  printf("%lld mm, turn %.1f\n", (long long)answer.ok.distance_mm, answer.ok.turn_tenths / 10.0);
+}
+```
+
+| Field of the answer | What it holds |
+|-|-|
+| `distance_mm` | The distance to the corner, rounded up |
+| `bearing_tenths` | 0 to 3599 tenths of a degree, clockwise from grid north |
+| `turn_tenths` | -1799 to 1800 tenths of a degree. Right is positive, and left is negative |
+| `offset_m.north`, `offset_m.east` | How far to walk, in metres. South and west are negative |
+| `arrival` | `seeking` if distance plus precision exceeds the tolerance, `settling` until `fixes_needed` fixes in a row are within it, and then `arrived` |
+
+A `stakeout_Stakeout` is a small struct that needs no freeing. Use only one that `load` returned,
+and from one thread at a time.
+
+## What's proved
+
+- Arrival is never reported while distance plus stated precision exceeds the tolerance. It's
+  reported exactly when the last `fixes_needed` fixes were all accepted and within tolerance.
+- The distance is the true one, rounded up to a millimetre, with no overflow anywhere in the zone.
+- A fix is refused exactly when it's outside the zone, its heading isn't from 0 to 3600, or its
+  precision is negative.
+- The turn is greater than -180 degrees and at most 180, and takes the heading to the reported bearing.
+- The bearing is never in the wrong quadrant, and each offset is right to a hundredth of a millimetre.
+- Neither call allocates, frees or panics, whatever numbers it's given, and `guide` always returns.
+
+## What's only tested
+
+- That the bearing is right to the nearest tenth of a degree, and what it is exactly on the corner.
+- Which zones `load` accepts, and which reason a refusal gives.
+- The C caller, and the built library as C sees it. test/hosts.sh replays the walk, and checks a
+  million random fixes while it counts calls to the allocator. It needs `cc` with a GNU-style linker.

@@ -54,6 +54,7 @@ fn root_rounded_up(square: i128) -> Int {
 
   var low = 0, high = max_distance_mm
   while low < high {
+    // The root is always in `low..=high`: `high` is large enough, and nothing below `low` is.
     invariant 0 <= low <= high <= max_distance_mm and square <= high * high
     invariant low == 0 or (low - 1) * (low - 1) < square
 

@@ -18,8 +18,8 @@
 6. No number that the controller passes can crash it or hang it.
 
 ## Other rules
-- A zone's edges are part of it. Its limits may be negative, and up to a million kilometres from
-  the origin.
+- A zone's edges are part of it. Its limits may be negative or equal, and up to a million
+  kilometres from the origin.
 - A corner is refused if it's outside its zone, or its tolerance is negative. A tolerance of 0 is allowed.
 - A refused fix breaks a run, whatever was wrong with it. So a controller that has no heading has
   to pass its last one.

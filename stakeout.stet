@@ -63,7 +63,7 @@ pub type Stakeout {
   // Every fix since the corner was loaded, even the refused ones. Only proofs have this.
   fixes: ProofOnly<List<Fix>> = proof_only([]),
 }
-  claim target_problem(@target) is none
+  claim is_loadable(@target)
   claim 0 <= @streak <= @target.fixes_needed and ends_with_good_fixes(@fixes, @streak, @target)
   claim @streak == @target.fixes_needed or not ends_with_good_fixes(@fixes, @streak + 1, @target)
 
@@ -71,11 +71,8 @@ pub type Stakeout {
 export fn Stakeout.load(target: Target) -> Stakeout fails BadTarget {
   claim never allocates
   claim never frees
-  claim succeeds
-    == (target.zone.is_valid()
-      and target.zone.contains(target.corner)
-      and target.tolerance_mm >= 0
-      and target.fixes_needed >= 2)
+  claim terminates
+  claim succeeds == is_loadable(target)
   claim if succeeds { result.target == target and result.fixes.is_empty() }
 
   if target_problem(target) is some(problem) { fail problem }
@@ -173,11 +170,30 @@ fn arrival(streak: Int, fixes_needed: Int) -> Arrival {
   if streak == 0 { :seeking } else if streak < fixes_needed { :settling } else { :arrived }
 }
 
+// The claims' terms follow. They don't use the code's tests or constants, since a slip in one of
+// those would then change the claims too.
+
+spec fn is_loadable(target: Target) -> Bool {
+  is_allowed(target.zone)
+    and is_inside(target.corner, target.zone)
+    and target.tolerance_mm >= 0
+    and target.fixes_needed >= 2
+}
+
+// A zone's limits may be equal, and may be up to a million kilometres from the origin.
+spec fn is_allowed(zone: Zone) -> Bool {
+  limit_mm = 1_000_000 * 1000 * 1000
+  -limit_mm <= zone.south_west.easting_mm <= zone.north_east.easting_mm <= limit_mm
+    and -limit_mm <= zone.south_west.northing_mm <= zone.north_east.northing_mm <= limit_mm
+}
+
+spec fn is_inside(point: Point, zone: Zone) -> Bool {
+  zone.south_west.easting_mm <= point.easting_mm <= zone.north_east.easting_mm
+    and zone.south_west.northing_mm <= point.northing_mm <= zone.north_east.northing_mm
+}
+
 spec fn is_usable(fix: Fix, zone: Zone) -> Bool {
-  zone.south_west.easting_mm <= fix.position.easting_mm <= zone.north_east.easting_mm
-    and zone.south_west.northing_mm <= fix.position.northing_mm <= zone.north_east.northing_mm
-    and 0 <= fix.heading_tenths <= 3600
-    and fix.precision_mm >= 0
+  is_inside(fix.position, zone) and 0 <= fix.heading_tenths <= 3600 and fix.precision_mm >= 0
 }
 
 // Whether the corner is within tolerance of a fix, even after allowing for its precision.

@@ -41,6 +41,18 @@ test "a walker is guided right across the largest zone" {
   expect guidance.offset_m == Offset { east: 2e9, north: 2e9 }
 }
 
+test "a zone may have no width or no height, and a tolerance may be 0" {
+  north_east = each(
+    point(corner.easting_mm, corner.northing_mm + 10),
+    point(corner.easting_mm + 10, corner.northing_mm),
+    corner,
+  )
+  zone = Zone { south_west: corner, north_east }
+  var stakeout = Stakeout.load(Target { zone, corner, tolerance_mm: 0, fixes_needed: 2 })
+  expect stakeout.guide(fix_at(0, 0)).arrival == :settling
+  expect stakeout.guide(fix_at(0, 0)).arrival == :arrived
+}
+
 test "a bad fix is refused, with the reason" {
   var stakeout = Stakeout.load(target)
   position = each(point(-1, 0), point(0, 10_000_000_001), point(Int.min_value(), Int.max_value()))

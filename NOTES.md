@@ -21,6 +21,9 @@
 - A zone's edges are part of it. Its limits may be negative or equal, and up to a million
   kilometres from the origin.
 - A corner is refused if it's outside its zone, or its tolerance is negative. A tolerance of 0 is allowed.
+- A corner or a fix that's wrong in several ways gets the first reason that applies. For a corner,
+  the order is its zone's limits, its position, its tolerance and its count of fixes. For a fix,
+  it's its position, its heading and its precision.
 - A refused fix breaks a run, whatever was wrong with it. So a controller that has no heading has
   to pass its last one.
 - Arrival doesn't latch: one fix that's out of tolerance ends it, and the count starts again.

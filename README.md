@@ -72,6 +72,7 @@ and from one thread at a time.
   origin, it's inside that zone, its tolerance isn't negative, and `fixes_needed` is at least 2.
 - A fix is refused exactly when it's outside the zone, its heading isn't from 0 to 3600, or its
   precision is negative.
+- A refusal gives the first reason that applies, in the order of the two sentences above.
 - The turn is greater than -180 degrees and at most 180, and takes the heading to the reported bearing.
 - The bearing is never in the wrong quadrant, and each offset is right to a hundredth of a millimetre.
 - Neither call allocates, frees or panics, whatever numbers it's given, and both always return.
@@ -79,6 +80,5 @@ and from one thread at a time.
 ## What's only tested
 
 - That the bearing is right to the nearest tenth of a degree, and what it is exactly on the corner.
-- Which reason a refusal gives.
 - The C caller, and the built library as C sees it. test/hosts.sh replays the walk, and checks a
   million random fixes while it counts calls to the allocator. It needs `cc` with a GNU-style linker.

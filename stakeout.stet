@@ -18,6 +18,7 @@ pub data Target {
   fixes_needed: Int,
 }
 
+// If several of these apply, the first is given.
 pub type BadTarget =
   // The zone's limits are the wrong way round, or beyond `max_coordinate_mm`.
   | invalid_zone
@@ -34,6 +35,7 @@ pub data Fix {
   precision_mm: Int,
 }
 
+// If several of these apply, the first is given.
 pub type BadFix = outside_zone | heading_out_of_range | negative_precision
 
 pub type Arrival =
@@ -75,6 +77,17 @@ export fn Stakeout.load(target: Target) -> Stakeout fails BadTarget {
   claim succeeds == is_loadable(target)
   claim if succeeds { result.target == target and result.fixes.is_empty() }
 
+  // A refusal gives the first reason that applies.
+  claim if not is_allowed(target.zone) {
+    fails :invalid_zone
+  } else if not is_inside(target.corner, target.zone) {
+    fails :corner_outside_zone
+  } else if target.tolerance_mm < 0 {
+    fails :negative_tolerance
+  } else if target.fixes_needed < 2 {
+    fails :too_few_fixes
+  }
+
   if target_problem(target) is some(problem) { fail problem }
   Stakeout { target }
 }
@@ -94,6 +107,15 @@ export fn Stakeout.guide(edit self, fix: Fix) -> Guidance fails BadFix {
   claim terminates
   claim succeeds == is_usable(fix, @target.zone)
   claim @target == old @target and @fixes == old @fixes + [fix]
+
+  // A refusal gives the first reason that applies.
+  claim if not is_inside(fix.position, @target.zone) {
+    fails :outside_zone
+  } else if not 0 <= fix.heading_tenths <= 3600 {
+    fails :heading_out_of_range
+  } else if fix.precision_mm < 0 {
+    fails :negative_precision
+  }
 
   // Arrival is never reported while distance plus precision exceeds the tolerance.
   claim if succeeds and result.arrival is :arrived {

@@ -71,6 +71,25 @@ test "a bad target is refused, with the reason" {
   expect Stakeout.load(Target { ..target, fixes_needed: each(1, 0, -1) }) fails :too_few_fixes
 }
 
+test "a fix that's wrong in several ways gets the first reason" {
+  var stakeout = Stakeout.load(target)
+  (heading_tenths, precision_mm) = each((3601, 0), (0, -1), (3601, -1))
+  outside = Fix { position: point(-1, 0), heading_tenths, precision_mm }
+  expect stakeout.guide(outside) fails :outside_zone
+  expect stakeout.guide(fix_at(0, 0, 3601, precision_mm: -1)) fails :heading_out_of_range
+}
+
+test "a target that's wrong in several ways gets the first reason" {
+  var bad = Target { ..target, tolerance_mm: -1, fixes_needed: 1 }
+  expect Stakeout.load(bad) fails :negative_tolerance
+
+  bad.corner = point(-1, 0)
+  expect Stakeout.load(bad) fails :corner_outside_zone
+
+  bad.zone.north_east.northing_mm = max_coordinate_mm + 1
+  expect Stakeout.load(bad) fails :invalid_zone
+}
+
 // What each fix of a walk gets, as words.
 fn arrivals(walk: [Fix], fixes_needed: Int = 3) -> Text {
   var stakeout = Stakeout.load(Target { ..target, fixes_needed }), words = List<Text>()

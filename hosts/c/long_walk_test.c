@@ -55,6 +55,20 @@ static bool is_in_zone(int64_t coordinate) {
   return -stakeout_max_coordinate_mm <= coordinate && coordinate <= stakeout_max_coordinate_mm;
 }
 
+enum { no_reason = -1 };
+
+static int reason_to_refuse(stakeout_Fix fix) {
+  if (!is_in_zone(fix.position.easting_mm) || !is_in_zone(fix.position.northing_mm)) {
+    return stakeout_BadFix_outside_zone;
+  }
+
+  if (fix.heading_tenths < 0 || fix.heading_tenths > 3600) {
+    return stakeout_BadFix_heading_out_of_range;
+  }
+
+  return fix.precision_mm < 0 ? stakeout_BadFix_negative_precision : no_reason;
+}
+
 static bool is_within(__int128 east, __int128 north, __int128 reach) {
   return reach >= 0 && east * east + north * north <= reach * reach;
 }
@@ -87,10 +101,10 @@ static long walk_around(stakeout_Target target) {
     fix.precision_mm = scatter(10, 11);
     stakeout_GuidanceOrBadFix answer = stakeout_Stakeout_guide(&loaded.ok, &fix);
 
-    bool is_usable = is_in_zone(fix.position.easting_mm) && is_in_zone(fix.position.northing_mm) &&
-                     0 <= fix.heading_tenths && fix.heading_tenths <= 3600 && fix.precision_mm >= 0;
-    CHECK((answer.kind == stakeout_GuidanceOrBadFix_ok) == is_usable);
-    if (!is_usable) {
+    int reason = reason_to_refuse(fix);
+    CHECK((answer.kind == stakeout_GuidanceOrBadFix_ok) == (reason == no_reason));
+    if (reason != no_reason) {
+      CHECK(answer.failed == reason);
       in_a_row = 0;
       continue;
     }

@@ -135,10 +135,10 @@ export fn Stakeout.guide(edit self, fix: Fix) -> Guidance fails BadFix {
       and not is_within(fix.position, @target.corner, result.distance_mm - 1)
   }
 
-  // The turn brings the heading round to the bearing, the short way.
-  claim if succeeds { -1800 < result.turn_tenths <= 1800 }
+  // The turn is over -180 degrees and at most 180, and brings the heading round to the bearing.
   claim if succeeds {
-    (fix.heading_tenths + result.turn_tenths).floor_mod(3600) == result.bearing_tenths
+    -1800 < result.turn_tenths <= 1800
+      and (fix.heading_tenths + result.turn_tenths).floor_mod(3600) == result.bearing_tenths
   }
 
   // The offsets lead to the corner, and the bearing is never in the wrong quadrant.

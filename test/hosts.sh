@@ -1,11 +1,16 @@
 #!/bin/sh
-# Builds the library for C, and tests its callers. It runs in the project's folder.
+# Releases the library for C, and tests its callers. It runs in the project's folder.
 set -eu
 
 build=$(mktemp -d)
 trap 'rm -rf "$build"' EXIT
 
-stet build --lib c stakeout.stet -o "$build"
+# Only a release's header says what was proved. A controller's programmer relies on that, so no
+# claim there should come with a caveat, such as that it says nothing.
+stet release --lib c stakeout.stet -o "$build"
+grep -q 'Claims proved' "$build/stakeout.h"
+if grep -A 5 -e 'Limits of those proofs' -e 'not proved:' "$build/stakeout.h"; then exit 1; fi
+
 compile() {
   cc -O2 -Wall -Wextra -Werror -iquote "$build" "$@" "$build/libstakeout.a" -pthread -lm
 }

@@ -141,6 +141,11 @@ export fn Stakeout.guide(edit self, fix: Fix) -> Guidance fails BadFix {
       and (fix.heading_tenths + result.turn_tenths).floor_mod(3600) == result.bearing_tenths
   }
 
+  // Exactly on the corner, the bearing is the heading, and there's no turn to make.
+  claim if succeeds and fix.position == @target.corner {
+    result.bearing_tenths == fix.heading_tenths % 3600 and result.turn_tenths == 0
+  }
+
   // The offsets lead to the corner, and the bearing is never in the wrong quadrant.
   spec east_mm = (old @target).corner.easting_mm - fix.position.easting_mm
   spec north_mm = (old @target).corner.northing_mm - fix.position.northing_mm

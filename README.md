@@ -75,11 +75,14 @@ and from one thread at a time.
 - A refusal gives the first reason that applies, in the order of the two sentences above.
 - The turn is greater than -180 degrees and at most 180, and takes the heading to the reported bearing.
 - Exactly on the corner, the bearing is the heading, and the turn is 0.
-- The bearing is never in the wrong quadrant, and each offset is right to a hundredth of a millimetre.
+- Each offset is right to a hundredth of a millimetre.
+- Off the corner, the bearing is right to the nearest tenth of a degree. Within a hundred-millionth
+  of a degree of halfway between two, it may be either.
 - Neither call allocates, frees or panics, whatever numbers it's given, and both always return.
 
 ## What's only tested
 
-- That the bearing is right to the nearest tenth of a degree.
+- The sines and cosines by which the proof judges a bearing. They come from Stet's `sin` and `cos`,
+  and tests compare bearings with `atan2`, both Stet's and C's.
 - The C caller, and the built library as C sees it. test/hosts.sh replays the walk, and checks a
   million random fixes while it counts calls to the allocator. It needs `cc` with a GNU-style linker.

@@ -5,7 +5,7 @@
 
 must not panic
 
-import ./direction { Bearing, Offset, Turn, full_turn }
+import ./direction { Bearing, Offset, Turn, full_turn, is_nearest_bearing }
 import ./grid { GridPoint, Point, Zone, is_within }
 
 // A corner to stake out.
@@ -141,19 +141,27 @@ export fn Stakeout.guide(edit self, fix: Fix) -> Guidance fails BadFix {
       and (fix.heading_tenths + result.turn_tenths).floor_mod(3600) == result.bearing_tenths
   }
 
-  // Exactly on the corner, the bearing is the heading, and there's no turn to make.
-  claim if succeeds and fix.position == @target.corner {
-    result.bearing_tenths == fix.heading_tenths % 3600 and result.turn_tenths == 0
-  }
-
-  // The offsets lead to the corner, and the bearing is never in the wrong quadrant.
+  // The offsets lead to the corner, and are right to a hundredth of a millimetre.
   spec east_mm = (old @target).corner.easting_mm - fix.position.easting_mm
   spec north_mm = (old @target).corner.northing_mm - fix.position.northing_mm
+  claim if succeeds { result.offset_m.east == F64(east_mm) / 1000.0 }
+  claim if succeeds { result.offset_m.north == F64(north_mm) / 1000.0 }
   claim if succeeds { (result.offset_m.east * 1000.0 - F64(east_mm)).abs() <= 0.01 }
   claim if succeeds {
     (result.offset_m.north * 1000.0 - F64(north_mm)).abs() <= 0.01
   }
 
+  // The bearing is that of the offsets, to the nearest tenth of a degree.
+  claim if succeeds and fix.position != @target.corner {
+    is_nearest_bearing(result.bearing_tenths, result.offset_m)
+  }
+
+  // Exactly on the corner, the bearing is the heading, and there's no turn to make.
+  claim if succeeds and fix.position == @target.corner {
+    result.bearing_tenths == fix.heading_tenths % 3600 and result.turn_tenths == 0
+  }
+
+  // The bearing is never in the wrong quadrant.
   claim if succeeds and east_mm > 0 { result.bearing_tenths <= 1800 }
   claim if succeeds and east_mm < 0 { not 0 < result.bearing_tenths < 1800 }
   claim if succeeds and north_mm > 0 { not 900 < result.bearing_tenths < 2700 }

@@ -54,8 +54,10 @@ fn root_rounded_up(square: i128) -> Int {
 
   var low = 0, high = max_distance_mm
   while low < high {
-    // The root is always in `low..=high`: `high` is large enough, and nothing below `low` is.
+    // The root is always in `low..=high`, since `high` is large enough.
     invariant 0 <= low <= high <= max_distance_mm and square <= high * high
+
+    // Nothing below `low` is large enough.
     invariant low == 0 or (low - 1) * (low - 1) < square
 
     middle = (low + high) / 2

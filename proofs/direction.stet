@@ -39,10 +39,10 @@ proof fn step_tells_side(step: Int, offset: Offset) {
   claim north_west.north > 0.0 and north_west.east < 0.0 and tells_side(tangent, north_west, offset)
 
   tables_agree(step)
-  tangent_tells_side(tangent, north_east, offset)
-  tangent_tells_side(tangent, south_east, offset)
-  tangent_tells_side(tangent, south_west, offset)
-  tangent_tells_side(tangent, north_west, offset)
+  tangent_tells_side(tangent, north_east, offset)  // Here the bearing grows with the step.
+  tangent_tells_side(tangent, south_east, offset)  // Here it shrinks.
+  tangent_tells_side(tangent, south_west, offset)  // Here it grows.
+  tangent_tells_side(tangent, north_west, offset)  // Here it shrinks.
 }
 
 // The prover works this out for each of the 900 steps.

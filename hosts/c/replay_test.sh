@@ -4,13 +4,18 @@ set -eu
 
 replay=$1
 here=$(dirname "$0")
+scratch=$(mktemp -d)
+trap 'rm -rf "$scratch"' EXIT
 
 # Takes a walk, the exit code that it should give, and all that it should print.
 check() {
   status=0
   printed=$(printf '%s' "$1" | "$replay" 2>&1) || status=$?
   if [ "$status" != "$2" ] || [ "$printed" != "$3" ]; then
-    printf 'This walk:\n%s\nexited with %s, and printed:\n%s\n' "$1" "$status" "$printed"
+    printf 'The walk that begins like this exited with %s, and should give %s:\n' "$status" "$2"
+    printf '%s\n' "$1" | head
+    printf '%s\n' "$3" >"$scratch/expected"
+    printf '%s\n' "$printed" | diff "$scratch/expected" - | head -n 20
     exit 1
   fi
 }
@@ -33,6 +38,46 @@ fix 5 5 0 -1" 0 "\
 refused: the heading is out of range
 refused: the precision is negative"
 
+# Every turn is shown on its own side, and only a turn of 0 is "ahead". The corner is due north.
+check "$zone
+corner 5 100 30 2
+$(awk 'BEGIN { for (heading = 0; heading <= 3600; heading++) print "fix 5 0", heading, 0 }')" 0 "$(
+  awk 'function show(side, tenths) {
+    printf "  0.100 m  bearing   0.0  %s %3d.%d  north  +0.100  east  +0.000  seeking\n",
+      side, int(tenths / 10), tenths % 10
+  }
+  BEGIN {
+    show("ahead", 0)
+    for (tenths = 1; tenths < 1800; tenths++) show("left ", tenths)
+    for (tenths = 1800; tenths > 0; tenths--) show("right", tenths)
+    show("ahead", 0)
+  }'
+)"
+
+# No millimetre is lost on the way to the screen, even right across the largest zone.
+check "zone -1000000000000 -1000000000000 1000000000000 1000000000000
+corner 1000000000000 -1000000000000 30 2
+fix -999999999999 999999999998 0 0" 0 "\
+2828427124.745 m  bearing 135.0  right 135.0  north -1999999999.998  east +1999999999.999  seeking"
+
+# A new zone leaves the loaded corner alone, and applies to the next, which has its own tolerance.
+check "$zone
+corner 5 5 30 2
+zone 200 300 400 500
+fix 5 5 0 30
+fix 5 5 0 30
+corner 200 500 10 2
+fix 5 5 0 0
+fix 200 500 0 11" 0 "\
+  0.000 m  bearing   0.0  ahead   0.0  north  +0.000  east  +0.000  settling
+  0.000 m  bearing   0.0  ahead   0.0  north  +0.000  east  +0.000  ARRIVED
+refused: the fix is outside the zone
+  0.000 m  bearing   0.0  ahead   0.0  north  +0.000  east  +0.000  seeking"
+
+# Lines may end in CR LF and have tabs, and a leading zero doesn't make a number octal.
+check "$(printf '%s\r\n' "$zone" "" "corner 5 5 30 2"; printf '\tfix\t5 5 0100 0\r')" 0 "\
+  0.000 m  bearing  10.0  ahead   0.0  north  +0.000  east  +0.000  settling"
+
 check_corner() { check "$(printf '%s\n' "$1" "$2")" 1 "replay: line 2: $3"; }
 check_corner "zone 100 100 0 0" "corner 5 5 30 3" "the zone's limits are invalid"
 check_corner "$zone" "corner 5 101 30 3" "the corner is outside the zone"
@@ -45,3 +90,22 @@ check "stake 5 5 0 0" 1 "replay: line 1: expected zone, corner or fix"
 for numbers in "0 0 1" "0 0 1 1 1" "0 0 1 1.5" "0 0 1 9223372036854775808"; do
   check "zone $numbers" 1 "replay: line 1: expected a keyword and four whole numbers"
 done
+
+# Nothing after a refused corner or a bad line is replayed, or it would lead to the previous corner.
+check_stops() {
+  check "$(printf '%s\n' "$zone" "corner 5 5 30 2" "$1" "fix 5 5 0 0")" 1 "replay: line 3: $2"
+}
+check_stops "corner 5 101 30 2" "the corner is outside the zone"
+check_stops "corner 5 50 30" "expected a keyword and four whole numbers"
+
+# A walk that can't be read, or whose output is lost, is a failure.
+check_fails() {
+  status=0
+  printed=$("$replay" 2>&1 <"$1" >"$2") || status=$?
+  if [ "$status" != 1 ] || [ "$printed" != "replay: $3" ]; then
+    printf 'From %s to %s, it exited with %s, and printed:\n%s\n' "$1" "$2" "$status" "$printed"
+    exit 1
+  fi
+}
+check_fails "$here" /dev/null "Is a directory"
+if [ -c /dev/full ]; then check_fails "$here/walk.txt" /dev/full "No space left on device"; fi

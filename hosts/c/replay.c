@@ -83,7 +83,10 @@ static bool read_numbers(int64_t numbers[4]) {
 }
 
 // Returns what's wrong with the line, or NULL. A refused fix is shown, and the walk goes on.
-static const char *replay_line(Controller *controller, char *line) {
+static const char *replay_line(Controller *controller, char *line, size_t length) {
+  // strtok would take a zero byte for the end of the line, and drop the rest unseen.
+  if (memchr(line, '\0', length)) return "the line has a zero byte";
+
   const char *keyword = strtok(line, blanks);
   if (!keyword || keyword[0] == '#') return NULL;
 
@@ -128,9 +131,10 @@ int main(void) {
   char *line = NULL;
   size_t capacity = 0, line_number = 0;
   const char *problem = NULL;
-  while (!problem && getline(&line, &capacity, stdin) != -1) {
+  ssize_t length;
+  while (!problem && (length = getline(&line, &capacity, stdin)) != -1) {
     line_number++;
-    problem = replay_line(&controller, line);
+    problem = replay_line(&controller, line, (size_t)length);
   }
 
   free(line);

@@ -7,10 +7,11 @@ here=$(dirname "$0")
 scratch=$(mktemp -d)
 trap 'rm -rf "$scratch"' EXIT
 
-# Takes a walk, the exit code that it should give, and all that it should print.
+# Takes a walk, the exit code that it should give, and all that it should print. In the walk, an @
+# stands for a zero byte.
 check() {
   status=0
-  printed=$(printf '%s' "$1" | "$replay" 2>&1) || status=$?
+  printed=$(printf '%s' "$1" | tr @ '\000' | "$replay" 2>&1) || status=$?
   if [ "$status" != "$2" ] || [ "$printed" != "$3" ]; then
     printf 'The walk that begins like this exited with %s, and should give %s:\n' "$status" "$2"
     printf '%s\n' "$1" | head
@@ -97,6 +98,10 @@ check_stops() {
 }
 check_stops "corner 5 101 30 2" "the corner is outside the zone"
 check_stops "corner 5 50 30" "expected a keyword and four whole numbers"
+
+# A damaged log can have zero bytes. They mustn't cut a number short, or hide a fix that ends a run.
+check_stops "fix 5 5 0 3@0" "the line has a zero byte"
+check_stops "@@@ 90 90 0 0" "the line has a zero byte"
 
 # A walk that can't be read, or whose output is lost, is a failure.
 check_fails() {

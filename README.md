@@ -66,7 +66,8 @@ and from one thread at a time.
 ## What's proved
 
 - Arrival is never reported while distance plus stated precision exceeds the tolerance. It's
-  reported exactly when the last `fixes_needed` fixes were all accepted and within tolerance.
+  reported exactly when the last `fixes_needed` fixes since `load` were all accepted and within
+  tolerance.
 - The distance is the true one, rounded up to a millimetre, with no overflow anywhere in the zone.
 - A corner loads exactly when its zone's limits are in order and within a million kilometres of the
   origin, it's inside that zone, its tolerance isn't negative, and `fixes_needed` is at least 2.
@@ -77,12 +78,24 @@ and from one thread at a time.
 - Exactly on the corner, the bearing is the heading, and the turn is 0.
 - Each offset is right to a hundredth of a millimetre.
 - Off the corner, the bearing is right to the nearest tenth of a degree. Within a hundred-millionth
-  of a degree of halfway between two, it may be either.
+  of a degree of halfway between two tenths, it may be either.
 - Neither call allocates, frees or panics, whatever numbers it's given, and both always return.
+
+## Where the proofs stop
+
+- They're about the Stet source, and trust the compiler and the processor's floating point.
+- They take each fix at its word. A receiver that's farther off than its stated precision can still
+  cause a false arrival.
+- They hold for a `stakeout_Stakeout` that `load` returned, and that only `guide` has changed since.
+  Nothing checks that at run time, so one that C has zeroed or overwritten isn't covered.
+- A bearing is judged by a table of sines and cosines, which Stet's `sin` and `cos` work out when the
+  library is built. The proof takes those as right. proofs/direction.stet has its steps.
 
 ## What's only tested
 
-- The sines and cosines by which the proof judges a bearing. They come from Stet's `sin` and `cos`,
-  and tests compare bearings with `atan2`, both Stet's and C's.
-- The C caller, and the built library as C sees it. test/hosts.sh replays the walk, and checks a
-  million random fixes while it counts calls to the allocator. It needs `cc` with a GNU-style linker.
+- That bearings agree with `atan2`, both Stet's and C's, which also checks those sines and cosines.
+- The built library as C sees it. test/hosts.sh makes a release, and checks a million random fixes
+  while it counts calls to the allocator. It needs `cc` with a GNU-style linker.
+- The C caller: the sample walk, how it shows every turn, each refusal, and where it stops.
+
+To check all of it, run `stet prove --thorough`, and then `stet test --thorough --scripts`.

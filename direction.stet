@@ -34,6 +34,9 @@ pub fn offset_m(from: GridPoint, to: GridPoint) -> Offset {
   claim if to.northing_mm > from.northing_mm { result.north > 0.0009 }
   claim if to.northing_mm < from.northing_mm { result.north < -0.0009 }
 
+  // On the corner there's no offset at all, and so no bearing.
+  claim if to == from { result.east == 0.0 and result.north == 0.0 }
+
   // Whole millimetres subtract exactly as floats, so the scaling comes last.
   (in_millimetres(to) - in_millimetres(from)) / mm_per_metre
 }

@@ -114,3 +114,29 @@ check_fails() {
 }
 check_fails "$here" /dev/null "Is a directory"
 if [ -c /dev/full ]; then check_fails "$here/walk.txt" /dev/full "No space left on device"; fi
+
+# Takes the bytes that can be read before a read fails, and the fixes that should be shown. The read
+# fails because the pipe is still open, and dd has told it not to wait for more.
+mkfifo "$scratch/pipe"
+check_failed_read() {
+  status=0
+  printed=$({
+    printf '%s' "$1" >&0
+    dd iflag=nonblock count=0 status=none
+    "$replay" 2>"$scratch/errors"
+  } <>"$scratch/pipe") || status=$?
+  errors=$(cat "$scratch/errors")
+  if [ "$status" != 1 ] || [ "$printed" != "$2" ] || [ "$errors" != "$failed_read" ]; then
+    printf 'A read failed after this:\n%s\n' "$1"
+    printf 'It exited with %s, and printed:\n%s\n%s\n' "$status" "$printed" "$errors"
+    exit 1
+  fi
+}
+failed_read="replay: Resource temporarily unavailable"
+
+# The last precision was going to be 45, which is out of tolerance.
+check_failed_read "$zone
+corner 5 5 30 2
+fix 5 5 0 12
+fix 5 5 0 4" "\
+  0.000 m  bearing   0.0  ahead   0.0  north  +0.000  east  +0.000  settling"

@@ -140,3 +140,19 @@ corner 5 5 30 2
 fix 5 5 0 12
 fix 5 5 0 4" "\
   0.000 m  bearing   0.0  ahead   0.0  north  +0.000  east  +0.000  settling"
+
+# Wherever a read fails, just the fixes whose lines were whole are shown.
+whole_lines="" fixes=0
+while IFS= read -r line; do
+  shown=$(head -n "$fixes" "$here/walk.expected")
+  part=$line
+  while :; do
+    check_failed_read "$whole_lines$part" "$shown"
+    [ -n "$part" ] || break
+    part=${part%?}
+  done
+
+  whole_lines="$whole_lines$line
+"
+  case $line in fix*) fixes=$((fixes + 1)) ;; esac
+done <"$here/walk.txt"

@@ -131,8 +131,11 @@ int main(void) {
   char *line = NULL;
   size_t capacity = 0, line_number = 0;
   const char *problem = NULL;
-  ssize_t length;
-  while (!problem && (length = getline(&line, &capacity, stdin)) != -1) {
+  while (!problem) {
+    // If a read fails partway through a line, getline still returns the part that it has.
+    ssize_t length = getline(&line, &capacity, stdin);
+    if (length == -1 || ferror(stdin)) break;
+
     line_number++;
     problem = replay_line(&controller, line, (size_t)length);
   }

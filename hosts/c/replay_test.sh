@@ -156,3 +156,13 @@ while IFS= read -r line; do
 "
   case $line in fix*) fixes=$((fixes + 1)) ;; esac
 done <"$here/walk.txt"
+
+# With a buffer of 4096 bytes, it's the last of these fixes whose write fails.
+if [ -c /dev/full ]; then
+  {
+    printf '%s\n' "$zone" "corner 5 5 30 2"
+    yes "fix 5 5 0 0" | head -n 54
+    echo "$zone"
+  } >"$scratch/walk"
+  check_fails "$scratch/walk" /dev/full "No space left on device"
+fi

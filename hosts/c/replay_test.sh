@@ -106,7 +106,7 @@ check_stops "@@@ 90 90 0 0" "the line has a zero byte"
 # A walk that can't be read, or whose output is lost, is a failure.
 check_fails() {
   status=0
-  printed=$("$replay" 2>&1 <"$1" >"$2") || status=$?
+  printed=$(timeout 30 "$replay" 2>&1 <"$1" >"$2") || status=$?
   if [ "$status" != 1 ] || [ "$printed" != "replay: $3" ]; then
     printf 'From %s to %s, it exited with %s, and printed:\n%s\n' "$1" "$2" "$status" "$printed"
     exit 1
@@ -157,12 +157,15 @@ while IFS= read -r line; do
   case $line in fix*) fixes=$((fixes + 1)) ;; esac
 done <"$here/walk.txt"
 
-# With a buffer of 4096 bytes, it's the last of these fixes whose write fails.
+# Wherever a write fails, the replay stops and says why, even if the walk has no end.
+endless_walk() {
+  printf '%s\n' "$zone" "corner 5 5 30 2"
+  yes "fix 5 5 0 0" 2>/dev/null || true
+}
 if [ -c /dev/full ]; then
-  {
-    printf '%s\n' "$zone" "corner 5 5 30 2"
-    yes "fix 5 5 0 0" | head -n 54
-    echo "$zone"
-  } >"$scratch/walk"
-  check_fails "$scratch/walk" /dev/full "No space left on device"
+  endless_walk | check_fails /dev/stdin /dev/full "No space left on device"
+  for fixes in $(seq 120); do
+    { endless_walk | head -n $((2 + fixes)); echo "$zone"; } >"$scratch/walk"
+    check_fails "$scratch/walk" /dev/full "No space left on device"
+  done
 fi

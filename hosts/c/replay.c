@@ -131,7 +131,7 @@ int main(void) {
   char *line = NULL;
   size_t capacity = 0, line_number = 0;
   const char *problem = NULL;
-  while (!problem) {
+  while (!problem && !ferror(stdout)) {
     // If a read fails partway through a line, getline still returns the part that it has.
     ssize_t length = getline(&line, &capacity, stdin);
     if (length == -1 || ferror(stdin)) break;

@@ -99,6 +99,16 @@ check_stops() {
 check_stops "corner 5 101 30 2" "the corner is outside the zone"
 check_stops "corner 5 50 30" "expected a keyword and four whole numbers"
 
+# The reason for stopping comes after the fixes that were shown, even where the two share a pipe.
+check "$zone
+corner 5 5 30 2
+fix 5 5 0 0
+fix 5 5 0 0
+corner 5 101 30 2" 1 "\
+  0.000 m  bearing   0.0  ahead   0.0  north  +0.000  east  +0.000  settling
+  0.000 m  bearing   0.0  ahead   0.0  north  +0.000  east  +0.000  ARRIVED
+replay: line 5: the corner is outside the zone"
+
 # A damaged log can have zero bytes. They mustn't cut a number short, or hide a fix that ends a run.
 check_stops "fix 5 5 0 3@0" "the line has a zero byte"
 check_stops "@@@ 90 90 0 0" "the line has a zero byte"

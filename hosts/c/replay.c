@@ -127,6 +127,9 @@ static const char *replay_line(Controller *controller, char *line, size_t length
 }
 
 int main(void) {
+  // Each fix goes out as it's shown, so that an error can't overtake it in a pipe or a file.
+  setvbuf(stdout, NULL, _IOLBF, 0);
+
   Controller controller = {0};
   char *line = NULL;
   size_t capacity = 0, line_number = 0;

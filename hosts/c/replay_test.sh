@@ -133,16 +133,15 @@ check_failed_read() {
   printed=$({
     printf '%s' "$1" >&0
     dd iflag=nonblock count=0 status=none
-    "$replay" 2>"$scratch/errors"
+    "$replay" 2>&1
   } <>"$scratch/pipe") || status=$?
-  errors=$(cat "$scratch/errors")
-  if [ "$status" != 1 ] || [ "$printed" != "$2" ] || [ "$errors" != "$failed_read" ]; then
+  expected=$([ -z "$2" ] || printf '%s\n' "$2"; echo "replay: Resource temporarily unavailable")
+  if [ "$status" != 1 ] || [ "$printed" != "$expected" ]; then
     printf 'A read failed after this:\n%s\n' "$1"
-    printf 'It exited with %s, and printed:\n%s\n%s\n' "$status" "$printed" "$errors"
+    printf 'It exited with %s, and printed:\n%s\n' "$status" "$printed"
     exit 1
   fi
 }
-failed_read="replay: Resource temporarily unavailable"
 
 # The last precision was going to be 45, which is out of tolerance.
 check_failed_read "$zone

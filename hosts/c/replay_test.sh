@@ -113,6 +113,12 @@ replay: line 5: the corner is outside the zone"
 check_stops "fix 5 5 0 3@0" "the line has a zero byte"
 check_stops "@@@ 90 90 0 0" "the line has a zero byte"
 
+# Some programs end a line with just a carriage return. A comment mustn't hide what comes after one.
+cr=$(printf '\r')
+joined_lines="the comment goes on after a carriage return"
+check_stops "# Under a tree.${cr}fix 90 90 0 0" "$joined_lines"
+check "$(tr '\n' '\r' <"$here/walk.txt")" 1 "replay: line 1: $joined_lines"
+
 # A walk that can't be read, or whose output is lost, is a failure.
 check_fails() {
   status=0

@@ -119,6 +119,28 @@ joined_lines="the comment goes on after a carriage return"
 check_stops "# Under a tree.${cr}fix 90 90 0 0" "$joined_lines"
 check "$(tr '\n' '\r' <"$here/walk.txt")" 1 "replay: line 1: $joined_lines"
 
+# Whichever line ends that way, either nothing is lost or the replay stops there. Joining a line to
+# a blank one loses nothing.
+for number in $(seq "$(wc -l <"$here/walk.txt")"); do
+  walk=$(awk -v n="$number" '{ printf "%s%s", $0, NR == n ? "\r" : "\n" }' "$here/walk.txt")
+  line=$(sed -n "${number}p" "$here/walk.txt")
+  next_line=$(sed -n "$((number + 1))p" "$here/walk.txt")
+  if [ -z "$line" ] || [ -z "$next_line" ]; then
+    check "$walk" 0 "$(cat "$here/walk.expected")"
+    continue
+  fi
+
+  case $line in
+    '#'*) reason=$joined_lines ;;
+    *) reason="expected a keyword and four whole numbers" ;;
+  esac
+  fixes=$(awk -v n="$number" 'NR < n && /^fix/' "$here/walk.txt" | wc -l)
+  check "$walk" 1 "$(head -n "$fixes" "$here/walk.expected"; echo "replay: line $number: $reason")"
+done
+
+# A comment may still end in CR LF, or be indented.
+check "$(printf '%s\r\n' "#" "  # A note." "$zone")" 0 ""
+
 # A walk that can't be read, or whose output is lost, is a failure.
 check_fails() {
   status=0

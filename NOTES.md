@@ -30,5 +30,6 @@
 - Loading a corner, even the same one, starts the count again. Do that after an outage.
 - A heading of 3600 is north. Headings have to be from grid north, and not magnetic or true north.
 - Exactly on the corner, the bearing is the heading, and the turn is 0.
-- The replay program shows a refused fix and goes on. It stops with exit code 1 at a refused corner
-  or a line that it can't read, such as one with a zero byte.
+- The replay program shows a refused fix and goes on. It stops with exit code 1 at a refused corner,
+  a failed read or write, or a line that it can't read, such as one with a zero byte. Its lines end
+  in LF or CR LF, and a comment that goes on after a CR is refused.

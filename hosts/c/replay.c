@@ -82,13 +82,22 @@ static bool read_numbers(int64_t numbers[4]) {
   return !strtok(NULL, blanks);
 }
 
+// A carriage return may have been meant to end the comment, which would then hide the next line.
+static const char *comment_problem(const char *comment) {
+  const char *rest = comment + strcspn(comment, "\r");
+  return rest[strspn(rest, blanks)] ? "the comment goes on after a carriage return" : NULL;
+}
+
 // Returns what's wrong with the line, or NULL. A refused fix is shown, and the walk goes on.
 static const char *replay_line(Controller *controller, char *line, size_t length) {
   // strtok would take a zero byte for the end of the line, and drop the rest unseen.
   if (memchr(line, '\0', length)) return "the line has a zero byte";
 
+  const char *start = line + strspn(line, blanks);
+  if (*start == '#') return comment_problem(start);
+
   const char *keyword = strtok(line, blanks);
-  if (!keyword || keyword[0] == '#') return NULL;
+  if (!keyword) return NULL;
 
   int64_t numbers[4];
   if (!read_numbers(numbers)) return "expected a keyword and four whole numbers";

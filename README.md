@@ -88,12 +88,14 @@ and from one thread at a time.
   cause a false arrival.
 - They hold for a `stakeout_Stakeout` that `load` returned, and that only `guide` has changed since.
   Nothing checks that at run time, so one that C has zeroed or overwritten isn't covered.
-- A bearing is judged by a table of sines and cosines, which Stet's `sin` and `cos` work out when the
-  library is built. The proof takes those as right. proofs/direction.stet has its steps.
+- A bearing is judged by a table of sines and cosines, which Stet's `to_radians`, `sin` and `cos`
+  work out when the library is built. The proof takes those as right, and the code's own table uses
+  `to_radians` too. proofs/direction.stet has its steps.
 
 ## What's only tested
 
-- That bearings agree with `atan2`, both Stet's and C's, which also checks those sines and cosines.
+- That bearings agree with `atan2`, both Stet's and C's. Those sines and cosines are checked against
+  C's too, a hundred-millionth of a degree each side of all 3600 edges between bearings.
 - The built library as C sees it. test/hosts.sh makes a release, and checks a million random fixes
   while it counts calls to the allocator. It needs `cc` with a GNU-style linker.
 - The C caller: the sample walk, how it shows every turn, each refusal, and where it stops.

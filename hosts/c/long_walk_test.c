@@ -1,5 +1,5 @@
-// Sends the built library a million random fixes, in the largest zone that it allows. Each answer
-// is checked against the rules, and the heap is watched throughout.
+// Sends the built library a million random fixes, in the largest zone that it allows, and then goes
+// round the compass. Each answer is checked against the rules, and the heap is watched throughout.
 
 #include <math.h>
 #include <stdio.h>
@@ -122,6 +122,27 @@ static long walk_around(stakeout_Target target) {
   return arrivals;
 }
 
+// The bearing's proof trusts angles that Stet worked out, so this checks each against C's.
+// It looks a hundred-millionth of a degree each side of where one bearing gives way to the next.
+static void go_round_compass(stakeout_Zone zone) {
+  stakeout_Target target = {.zone = zone, .corner = {0, 0}, .tolerance_mm = 0, .fixes_needed = 2};
+  stakeout_StakeoutOrBadTarget loaded = stakeout_Stakeout_load(&target);
+  CHECK(loaded.kind == stakeout_StakeoutOrBadTarget_ok);
+
+  for (int bearing = 0; bearing < 3600; bearing++) {
+    for (int is_past = 0; is_past <= 1; is_past++) {
+      double angle = ((bearing + 0.5) / 10 + (is_past ? 1e-8 : -1e-8)) * M_PI / 180;
+      stakeout_Fix fix = {
+          .position.easting_mm = -llround(sin(angle) * stakeout_max_coordinate_mm),
+          .position.northing_mm = -llround(cos(angle) * stakeout_max_coordinate_mm),
+      };
+      stakeout_GuidanceOrBadFix answer = stakeout_Stakeout_guide(&loaded.ok, &fix);
+      CHECK(answer.kind == stakeout_GuidanceOrBadFix_ok);
+      CHECK(answer.ok.bearing_tenths == (bearing + is_past) % 3600);
+    }
+  }
+}
+
 int main(void) {
   int64_t limit = stakeout_max_coordinate_mm;
   stakeout_Target target = {
@@ -140,6 +161,7 @@ int main(void) {
   }
 
   CHECK(arrivals > 10000);
+  go_round_compass(target.zone);
   CHECK(heap_calls == 0);
 
   // This shows that the heap really was being watched.

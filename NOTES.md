@@ -8,6 +8,15 @@
   or a repeated fix. "In a row" means in consecutive calls.
 - **Can a stated precision of 0 be trusted?** It's taken at its word. If a receiver says 0 for
   "unknown", the controller mustn't pass that on.
+- **Should a fix with no heading count toward arrival?** It's refused, which breaks the run. So if a
+  receiver gives no heading while it stands still, the controller has to pass its last one, or the
+  surveyor never arrives. The alternative is to give the distance and the arrival, but no turn.
+- **Should `guide` notice a `stakeout_Stakeout` that was never loaded, or was overwritten?** It
+  trusts it. A zeroed one refuses real fixes as outside the zone, and a damaged one can report a
+  false arrival or abort. The alternative is a checksum, and a new reason to refuse a fix.
+- **Should the replay program refuse a last line that has no line ending?** It accepts one, since
+  walks that are written by hand often end so. But if a log was cut off in its last number, a
+  precision of 45 can be read as 4, and show a false arrival. Refusing it would stop both.
 
 ## Rules that must always hold
 1. I'm never told that I've arrived while my distance plus the fix's precision exceeds the tolerance.
@@ -24,8 +33,7 @@
 - A corner or a fix that's wrong in several ways gets the first reason that applies. For a corner,
   the order is its zone's limits, its position, its tolerance and its count of fixes. For a fix,
   it's its position, its heading and its precision.
-- A refused fix breaks a run, whatever was wrong with it. So a controller that has no heading has
-  to pass its last one.
+- A refused fix breaks a run, whatever was wrong with it.
 - Arrival doesn't latch: one fix that's out of tolerance ends it, and the count starts again.
 - Loading a corner, even the same one, starts the count again. Do that after an outage.
 - A heading of 3600 is north. Headings have to be from grid north, and not magnetic or true north.

@@ -61,7 +61,8 @@ int main(void) {
 | `arrival` | `seeking` if distance plus precision exceeds the tolerance, `settling` until `fixes_needed` fixes in a row are within it, and then `arrived` |
 
 A `stakeout_Stakeout` is a small struct that needs no freeing. Use only one that `load` returned,
-and from one thread at a time.
+and from one thread at a time. A refused corner leaves the one that you already have as it was, so
+stop calling `guide` on that, or it will lead to the previous corner.
 
 ## What's proved
 
@@ -87,7 +88,8 @@ and from one thread at a time.
 - They take each fix at its word. A receiver that's farther off than its stated precision can still
   cause a false arrival.
 - They hold for a `stakeout_Stakeout` that `load` returned, and that only `guide` has changed since.
-  Nothing checks that at run time, so one that C has zeroed or overwritten isn't covered.
+  One that C has zeroed or overwritten isn't covered. It can refuse good fixes, report a false
+  arrival, or abort the controller.
 - A bearing is judged by a table of sines and cosines, which Stet's `to_radians`, `sin` and `cos`
   work out when the library is built. The proof takes those as right, and the code's own table uses
   `to_radians` too. proofs/direction.stet has its steps.
@@ -97,7 +99,8 @@ and from one thread at a time.
 - That bearings agree with `atan2`, both Stet's and C's. Those sines and cosines are checked against
   C's too, a hundred-millionth of a degree each side of all 3600 edges between bearings.
 - The built library as C sees it. test/hosts.sh makes a release, and checks a million random fixes
-  while it counts calls to the allocator. It needs `cc` with a GNU-style linker.
-- The C caller: the sample walk, how it shows every turn, each refusal, and where it stops.
+  while it counts calls to the allocator. It needs `cc` with a GNU-style linker, and GNU coreutils.
+- The C caller: the sample walk, how it shows every turn, each refusal, and where it stops,
+  including when a read or a write fails partway.
 
 To check all of it, run `stet prove --thorough`, and then `stet test --thorough --scripts`.

@@ -92,7 +92,7 @@ pub spec fn is_nearest_bearing(bearing: Int, offset: Offset) -> Bool {
     and right_of(edges[bearing], offset) <= margin(offset)
 }
 
-// That allows no second answer. A 3-4-5 triangle's angle is 36.87 degrees.
+// For example, a 3-4-5 triangle's angle is 36.87 degrees, and only one bearing is nearest to that.
 claim every bearing in 0..3600 {
   is_nearest_bearing(bearing, Offset { east: 3.0, north: 4.0 }) == (bearing == 369)
 }

@@ -9,7 +9,7 @@ trap 'rm -rf "$scratch"' EXIT
 
 # Takes a walk, the exit code that it should give, and all that it should print. In the walk, an @
 # stands for a zero byte.
-check() {
+check_bytes() {
   status=0
   printed=$(printf '%s' "$1" | tr @ '\000' | "$replay" 2>&1) || status=$?
   if [ "$status" != "$2" ] || [ "$printed" != "$3" ]; then
@@ -21,8 +21,14 @@ check() {
   fi
 }
 
+lf='
+'
+
+# This is the same, but it ends the walk's last line.
+check() { check_bytes "$1$lf" "$2" "$3"; }
+
 check "$(cat "$here/walk.txt")" 0 "$(cat "$here/walk.expected")"
-check "" 0 ""
+check_bytes "" 0 ""
 
 zone="zone 0 0 100 100"
 
@@ -140,6 +146,16 @@ done
 
 # A comment may still end in CR LF, or be indented.
 check "$(printf '%s\r\n' "#" "  # A note." "$zone")" 0 ""
+
+start="zone 0 0 100000 100000${lf}corner 50000 50000 30 2$lf"
+
+# A log was cut off in its last precision, which was going to be 45 and so out of tolerance.
+no_ending="the line has no ending"
+for ending in "" "$cr"; do
+  check_bytes "${start}fix 50000 50000 0 12${lf}fix 50000 50000 0 4$ending" 1 "\
+  0.000 m  bearing   0.0  ahead   0.0  north  +0.000  east  +0.000  settling
+replay: line 4: $no_ending"
+done
 
 # A walk that can't be read, or whose output is lost, is a failure.
 check_fails() {

@@ -126,8 +126,8 @@ check_stops "# Under a tree.${cr}fix 90 90 0 0" "$joined_lines"
 check "$(tr '\n' '\r' <"$here/walk.txt")" 1 "replay: line 1: $joined_lines"
 
 # Whichever line ends that way, either nothing is lost or the replay stops there. Joining a line to
-# a blank one loses nothing.
-for number in $(seq "$(wc -l <"$here/walk.txt")"); do
+# a blank one loses nothing. The last line has none to join, and counts as cut off, below.
+for number in $(seq $(($(wc -l <"$here/walk.txt") - 1))); do
   walk=$(awk -v n="$number" '{ printf "%s%s", $0, NR == n ? "\r" : "\n" }' "$here/walk.txt")
   line=$(sed -n "${number}p" "$here/walk.txt")
   next_line=$(sed -n "$((number + 1))p" "$here/walk.txt")
@@ -156,6 +156,31 @@ for ending in "" "$cr"; do
   0.000 m  bearing   0.0  ahead   0.0  north  +0.000  east  +0.000  settling
 replay: line 4: $no_ending"
 done
+
+# Wherever a walk is cut off, just the fixes whose lines were whole are shown, and only a cut
+# between two lines succeeds.
+for ending in "$lf" "$cr$lf"; do
+  whole_lines="" number=1 fixes=0
+  while IFS= read -r line; do
+    check_bytes "$whole_lines" 0 "$(head -n "$fixes" "$here/walk.expected")"
+
+    shown=$(head -n "$fixes" "$here/walk.expected"; echo "replay: line $number: $no_ending")
+    part=$line${ending%"$lf"}
+    while [ -n "$part" ]; do
+      check_bytes "$whole_lines$part" 1 "$shown"
+      part=${part%?}
+    done
+
+    whole_lines=$whole_lines$line$ending number=$((number + 1))
+    case $line in fix*) fixes=$((fixes + 1)) ;; esac
+  done <"$here/walk.txt"
+done
+
+# That goes for blanks too, and it's the reason whatever else is wrong with the line.
+for part in "# cut" "fix 500" " " "$cr" "@@@" "#${cr}fix" "corner 5 5 30 1" "stake 5 5 0 0"; do
+  check_bytes "$start$part" 1 "replay: line 3: $no_ending"
+done
+check_bytes "$(tr '\n' '\r' <"$here/walk.txt")" 1 "replay: line 1: $no_ending"
 
 # A walk that can't be read, or whose output is lost, is a failure.
 check_fails() {

@@ -14,9 +14,6 @@
 - **Should `guide` notice a `stakeout_Stakeout` that was never loaded, or was overwritten?** It
   trusts it. A zeroed one refuses real fixes as outside the zone, and a damaged one can report a
   false arrival or abort. The alternative is a checksum, and a new reason to refuse a fix.
-- **Should the replay program refuse a last line that has no line ending?** It accepts one, since
-  walks that are written by hand often end so. But if a log was cut off in its last number, a
-  precision of 45 can be read as 4, and show a false arrival. Refusing it would stop both.
 
 ## Rules that must always hold
 1. I'm never told that I've arrived while my distance plus the fix's precision exceeds the tolerance.
@@ -25,6 +22,7 @@
 4. The distance is right anywhere in the zone, with no overflow, and other coordinates are refused.
 5. A call for a fix never allocates or frees memory.
 6. No number that the controller passes can crash it or hang it.
+7. The replay never shows guidance from a line that wasn't written to its end.
 
 ## Other rules
 - A zone's edges are part of it. Its limits may be negative or equal, and up to a million
@@ -41,3 +39,6 @@
 - The replay program shows a refused fix and goes on. It stops with exit code 1 at a refused corner,
   a failed read or write, or a line that it can't read, such as one with a zero byte. Its lines end
   in LF or CR LF, and a comment that goes on after a CR is refused.
+- Anything after a walk's last LF, even a blank, stops the replay with "the line has no ending".
+  That comes before any other fault in the line's text, but a failed read keeps its own reason. An
+  empty walk succeeds.

@@ -18,6 +18,10 @@ It prints a line for each fix. These are the first and the last:
       5.000 m  bearing 323.1  left  126.9  north  +4.000  east  -3.000  seeking
       0.000 m  bearing 180.0  ahead   0.0  north  +0.000  east  +0.000  ARRIVED
 
+Every line of a walk has to end in LF or CR LF. If the last one doesn't, the log may have been cut
+off, so the replay reports that line instead of acting on it, and exits with 1. A log that's cut
+exactly between two lines can't be told from a whole one.
+
 ## Call it
 
 Load a corner, and then call `guide` once for each fix. The generated stakeout.h has every type,
@@ -101,6 +105,6 @@ stop calling `guide` on that, or it will lead to the previous corner.
 - The built library as C sees it. test/hosts.sh makes a release, and checks a million random fixes
   while it counts calls to the allocator. It needs `cc` with a GNU-style linker, and GNU coreutils.
 - The C caller: the sample walk, how it shows every turn, each refusal, and where it stops,
-  including when a read or a write fails partway.
+  including when a walk is cut off at any byte, or a read or a write fails partway.
 
 To check all of it, run `stet prove --thorough`, and then `stet test --thorough --scripts`.

@@ -6,7 +6,7 @@
 //   fix EASTING NORTHING HEADING PRECISION
 //
 // Headings are in tenths of a degree, and lengths are in millimetres. A zone applies to the corners
-// that come after it.
+// that come after it. Every line has to end in LF or CR LF, even the last.
 
 #define _POSIX_C_SOURCE 200809L
 
@@ -90,6 +90,9 @@ static const char *comment_problem(const char *comment) {
 
 // Returns what's wrong with the line, or NULL. A refused fix is shown, and the walk goes on.
 static const char *replay_line(Controller *controller, char *line, size_t length) {
+  // A log that was cut off can end in part of a number, such as the 4 of a precision of 45.
+  if (line[length - 1] != '\n') return "the line has no ending";
+
   // strtok would take a zero byte for the end of the line, and drop the rest unseen.
   if (memchr(line, '\0', length)) return "the line has a zero byte";
 

@@ -1,19 +1,7 @@
 # Notes
 
 ## Open questions
-- **What are the zone's limits?** SPEC.md gives no numbers, and they differ between UTM, State Plane
-  and national grids. So the controller gives the limits when it loads a corner.
-- **How many fixes are "several"?** The controller chooses that too, and fewer than two is refused.
-- **Does a gap between fixes break a run?** Fixes carry no time, so the library can't see an outage
-  or a repeated fix. "In a row" means in consecutive calls.
-- **Can a stated precision of 0 be trusted?** It's taken at its word. If a receiver says 0 for
-  "unknown", the controller mustn't pass that on.
-- **Should a fix with no heading count toward arrival?** It's refused, which breaks the run. So if a
-  receiver gives no heading while it stands still, the controller has to pass its last one, or the
-  surveyor never arrives. The alternative is to give the distance and the arrival, but no turn.
-- **Should `guide` notice a `stakeout_Stakeout` that was never loaded, or was overwritten?** It
-  trusts it. A zeroed one refuses real fixes as outside the zone, and a damaged one can report a
-  false arrival or abort. The alternative is a checksum, and a new reason to refuse a fix.
+None.
 
 ## Rules that must always hold
 1. I'm never told that I've arrived while my distance plus the fix's precision exceeds the tolerance.
@@ -23,19 +11,35 @@
 5. A call for a fix never allocates or frees memory.
 6. No number that the controller passes can crash it or hang it.
 7. The replay never shows guidance from a line that wasn't written to its end.
+8. Whether I've arrived never depends on whether my fixes have a heading.
+9. I'm never given a turn for a fix that has no heading.
 
 ## Other rules
+- The controller gives the zone's limits, and the count of fixes, which is 2 or more.
 - A zone's edges are part of it. Its limits may be negative or equal, and up to a million
   kilometres from the origin.
 - A corner is refused if it's outside its zone, or its tolerance is negative. A tolerance of 0 is allowed.
 - A corner or a fix that's wrong in several ways gets the first reason that applies. For a corner,
   the order is its zone's limits, its position, its tolerance and its count of fixes. For a fix,
   it's its position, its heading and its precision.
+- A stated precision of 0 is taken at its word. If a receiver says 0 for "unknown", the controller
+  mustn't pass that on.
+- "In a row" means in consecutive calls. Fixes carry no time, so the library can't see an outage or
+  a repeated fix.
 - A refused fix breaks a run, whatever was wrong with it.
 - Arrival doesn't latch: one fix that's out of tolerance ends it, and the count starts again.
-- Loading a corner, even the same one, starts the count again. Do that after an outage.
+- Loading a corner, even the same one, starts the count again. The controller does that after an
+  outage.
+- A loaded corner that C has zeroed or overwritten isn't checked, and has no checksum.
 - A heading of 3600 is north. Headings have to be from grid north, and not magnetic or true north.
-- Exactly on the corner, the bearing is the heading, and the turn is 0.
+- The controller can say that a fix has no heading, but not by a number: -1 and 3601 are out of
+  range. Such a fix is refused only for its position, and then its precision.
+- A fix with no heading gets the distance, bearing, offsets and arrival that it would with one, and
+  no turn. No earlier heading is used in its place. The two kinds of fix mix freely in a run.
+- Exactly on the corner, the bearing is the heading, and the turn is 0. With no heading, there's no
+  bearing there either.
+- In a walk, a lone `-` in place of a fix's heading means none, and anywhere else it's unreadable.
+  The replay shows `no heading` in the turn's columns, and `-` for a missing bearing.
 - The replay program shows a refused fix and goes on. It stops with exit code 1 at a refused corner,
   a failed read or write, or a line that it can't read, such as one with a zero byte. Its lines end
   in LF or CR LF, and a comment that goes on after a CR is refused.

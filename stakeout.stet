@@ -35,6 +35,24 @@ pub data Fix {
   precision_mm: Int,
 }
 
+// Many receivers give no heading while they stand still.
+pub data FixWithoutHeading {
+  position: Point,
+  // The horizontal precision that the receiver states.
+  precision_mm: Int,
+}
+
+// A fix of either kind.
+data AnyFix { position: Point, heading_tenths: Int?, precision_mm: Int }
+
+fn Fix.as_any(self) -> AnyFix {
+  AnyFix { position: @position, heading_tenths: @heading_tenths, precision_mm: @precision_mm }
+}
+
+fn FixWithoutHeading.as_any(self) -> AnyFix {
+  AnyFix { position: @position, heading_tenths: none, precision_mm: @precision_mm }
+}
+
 // If several of these apply, the first is given.
 pub type BadFix = outside_zone | heading_out_of_range | negative_precision
 
@@ -57,13 +75,24 @@ pub data Guidance {
   arrival: Arrival,
 }
 
+// The answer for a fix with no heading. It has no turn, so none can be taken for "straight ahead".
+pub data GuidanceWithoutTurn {
+  // This is rounded up.
+  distance_mm: Int,
+  // In tenths of a degree clockwise from grid north. Exactly on the corner, there's none.
+  bearing_tenths: Bearing?,
+  // How far to walk, in metres.
+  offset_m: Offset,
+  arrival: Arrival,
+}
+
 // A loaded corner. It owns no memory, so C can keep it anywhere and needn't free it.
 pub type Stakeout {
   target: Target,
   // How many of the latest fixes were within tolerance. It stops counting at `fixes_needed`.
   streak: Int = 0,
   // Every fix since the corner was loaded, even the refused ones. Only proofs have this.
-  fixes: ProofOnly<List<Fix>> = proof_only([]),
+  fixes: ProofOnly<List<AnyFix>> = proof_only([]),
 }
   claim is_loadable(@target)
   claim 0 <= @streak <= @target.fixes_needed and ends_with_good_fixes(@fixes, @streak, @target)
@@ -100,13 +129,14 @@ fn target_problem(target: Target) -> BadTarget? {
   none
 }
 
-// Call this once for each fix. One that's refused breaks a run of fixes within tolerance.
+// Call this once for each fix that has a heading. One that's refused breaks a run of fixes within
+// tolerance.
 export fn Stakeout.guide(edit self, fix: Fix) -> Guidance fails BadFix {
   claim never allocates
   claim never frees
   claim terminates
-  claim succeeds == is_usable(fix, @target.zone)
-  claim @target == old @target and @fixes == old @fixes + [fix]
+  claim succeeds == is_usable(fix.as_any(), @target.zone)
+  claim @target == old @target and @fixes == old @fixes + [fix.as_any()]
 
   // A refusal gives the first reason that applies.
   claim if not is_inside(fix.position, @target.zone) {
@@ -127,7 +157,9 @@ export fn Stakeout.guide(edit self, fix: Fix) -> Guidance fails BadFix {
     (result.arrival is :arrived) == ends_with_good_fixes(@fixes, @target.fixes_needed, @target)
   }
 
-  claim if succeeds { (result.arrival is :seeking) == not is_good(fix, @target) }
+  claim if succeeds {
+    (result.arrival is :seeking) == not is_good(fix.as_any(), @target)
+  }
 
   // The distance is the true one, rounded up.
   claim if succeeds {
@@ -167,6 +199,58 @@ export fn Stakeout.guide(edit self, fix: Fix) -> Guidance fails BadFix {
   claim if succeeds and north_mm > 0 { not 900 < result.bearing_tenths < 2700 }
   claim if succeeds and north_mm < 0 { 900 <= result.bearing_tenths <= 2700 }
 
+  guidance = @follow(fix.as_any())
+
+  // A compass that rounds 359.96 degrees gives 3600, which is north.
+  heading = fix.heading_tenths % full_turn
+  bearing = guidance.bearing_tenths else heading
+
+  Guidance {
+    distance_mm: guidance.distance_mm,
+    bearing_tenths: bearing,
+    turn_tenths: direction.turn(heading, bearing),
+    offset_m: guidance.offset_m,
+    arrival: guidance.arrival,
+  }
+}
+
+// Call this in place of `guide` for a fix that has no heading. The two mix freely in a run.
+export fn Stakeout.guide_without_heading(edit self, fix: FixWithoutHeading) -> GuidanceWithoutTurn
+    fails BadFix {
+  claim never allocates
+  claim never frees
+  claim terminates
+  claim @target == old @target and @fixes == old @fixes + [fix.as_any()]
+
+  // It's refused for its position, and then for its precision, and for nothing else.
+  claim if not is_inside(fix.position, @target.zone) {
+    fails :outside_zone
+  } else if fix.precision_mm < 0 {
+    fails :negative_precision
+  } else {
+    succeeds
+  }
+
+  // Arrival is never reported while distance plus precision exceeds the tolerance.
+  claim if succeeds and result.arrival is :arrived {
+    is_within(fix.position, @target.corner, @target.tolerance_mm - fix.precision_mm)
+  }
+
+  // It's reported exactly when enough fixes in a row have been within tolerance.
+  claim if succeeds {
+    (result.arrival is :arrived) == ends_with_good_fixes(@fixes, @target.fixes_needed, @target)
+  }
+
+  // There's a bearing everywhere but exactly on the corner.
+  claim if succeeds {
+    (result.bearing_tenths is none) == (fix.position == @target.corner)
+  }
+
+  @follow(fix.as_any())
+}
+
+// Counts a fix toward arrival, and works out all that doesn't depend on which way the walker faces.
+fn Stakeout.follow(edit self, fix: AnyFix) -> GuidanceWithoutTurn {
   @fixes = proof_only(@fixes + [fix])
   if fix_problem(fix, @target.zone) is some(problem) {
     @streak = 0
@@ -180,23 +264,21 @@ export fn Stakeout.guide(edit self, fix: Fix) -> Guidance fails BadFix {
     @streak += 1
   }
 
-  // A compass that rounds 359.96 degrees gives 3600, which is north.
-  heading = fix.heading_tenths % full_turn
   offset_m = direction.offset_m(fix.position, @target.corner)
-  bearing = offset_m.bearing() else heading
-
-  Guidance {
+  GuidanceWithoutTurn {
     distance_mm,
-    bearing_tenths: bearing,
-    turn_tenths: direction.turn(heading, bearing),
+    bearing_tenths: offset_m.bearing(),
     offset_m,
     arrival: arrival(@streak, @target.fixes_needed),
   }
 }
 
-fn fix_problem(fix: Fix, zone: Zone) -> BadFix? {
+fn fix_problem(fix: AnyFix, zone: Zone) -> BadFix? {
   if not zone.contains(fix.position) { return :outside_zone }
-  if not 0 <= fix.heading_tenths <= full_turn { return :heading_out_of_range }
+  if fix.heading_tenths is some(heading) and not 0 <= heading <= full_turn {
+    return :heading_out_of_range
+  }
+
   if fix.precision_mm < 0 { return :negative_precision }
   none
 }
@@ -227,17 +309,19 @@ spec fn is_inside(point: Point, zone: Zone) -> Bool {
     and zone.south_west.northing_mm <= point.northing_mm <= zone.north_east.northing_mm
 }
 
-spec fn is_usable(fix: Fix, zone: Zone) -> Bool {
-  is_inside(fix.position, zone) and 0 <= fix.heading_tenths <= 3600 and fix.precision_mm >= 0
+spec fn is_usable(fix: AnyFix, zone: Zone) -> Bool {
+  is_inside(fix.position, zone)
+    and (if fix.heading_tenths is some(heading) { 0 <= heading <= 3600 })
+    and fix.precision_mm >= 0
 }
 
 // Whether the corner is within tolerance of a fix, even after allowing for its precision.
-spec fn is_good(fix: Fix, target: Target) -> Bool {
+spec fn is_good(fix: AnyFix, target: Target) -> Bool {
   is_usable(fix, target.zone)
     and is_within(fix.position, target.corner, target.tolerance_mm - fix.precision_mm)
 }
 
-spec fn ends_with_good_fixes(fixes: [Fix], count: Int, target: Target) -> Bool {
+spec fn ends_with_good_fixes(fixes: [AnyFix], count: Int, target: Target) -> Bool {
   0 <= count <= fixes.size
     and every i in fixes.size - count..fixes.size { is_good(fixes[i], target) }
 }

@@ -12,6 +12,10 @@ fn fix_at(east_mm: Int, north_mm: Int, heading_tenths: Int = 0, precision_mm: In
   Fix { position, heading_tenths, precision_mm }
 }
 
+fn Fix.without_heading(self) -> FixWithoutHeading {
+  FixWithoutHeading { position: @position, precision_mm: @precision_mm }
+}
+
 test "a walker who faces east, with the corner to the north-west, turns left" {
   var stakeout = Stakeout.load(target)
   guidance = stakeout.guide(fix_at(3000, -4000, heading_tenths: 900))
@@ -24,6 +28,29 @@ test "a walker who is exactly on the corner isn't turned" {
   var stakeout = Stakeout.load(target)
   guidance = stakeout.guide(fix_at(0, 0, heading_tenths: 1234))
   expect guidance.distance_mm == 0 and guidance.bearing_tenths == 1234 and guidance.turn_tenths == 0
+}
+
+test "a fix with no heading gets all but the turn" {
+  var stakeout = Stakeout.load(target)
+  guidance = stakeout.guide_without_heading(fix_at(3000, -4000).without_heading())
+  expect guidance.distance_mm == 5000 and guidance.bearing_tenths == 3231
+  expect guidance.offset_m == Offset { east: -3.0, north: 4.0 } and guidance.arrival == :seeking
+}
+
+test "exactly on the corner, a fix with no heading has no bearing, even after one that had" {
+  var stakeout = Stakeout.load(target)
+  _ = stakeout.guide(fix_at(3, 4, heading_tenths: 900))
+  expect stakeout.guide_without_heading(fix_at(0, 0).without_heading()).bearing_tenths is none
+  expect stakeout.guide_without_heading(fix_at(0, -1).without_heading()).bearing_tenths == 0
+}
+
+test "a fix with no heading is refused for its position, and then for its precision" {
+  var stakeout = Stakeout.load(target)
+  outside = FixWithoutHeading { position: point(-1, 0), precision_mm: each(0, -1) }
+  expect stakeout.guide_without_heading(outside) fails :outside_zone
+
+  negative = FixWithoutHeading { position: corner, precision_mm: -1 }
+  expect stakeout.guide_without_heading(negative) fails :negative_precision
 }
 
 test "a heading of 360 degrees is north" {
@@ -90,11 +117,16 @@ test "a target that's wrong in several ways gets the first reason" {
   expect Stakeout.load(bad) fails :invalid_zone
 }
 
-// What each fix of a walk gets, as words.
-fn arrivals(walk: [Fix], fixes_needed: Int = 3) -> Text {
+// What each fix of a walk gets, as words. The fixes at `without_heading` are sent with no heading.
+fn arrivals(walk: [Fix], fixes_needed: Int = 3, without_heading: [Int] = []) -> Text {
   var stakeout = Stakeout.load(Target { ..target, fixes_needed }), words = List<Text>()
-  for fix in walk {
-    word = stakeout.guide(fix).arrival.name catch _ { "refused" }
+  for i, fix in walk {
+    word = if without_heading.has(i) {
+      stakeout.guide_without_heading(fix.without_heading()).arrival.name catch _ { "refused" }
+    } else {
+      stakeout.guide(fix).arrival.name catch _ { "refused" }
+    }
+
     words.push(word)
   }
 
@@ -106,6 +138,12 @@ const good = fix_at(3, 4, precision_mm: 10)
 test "arrival takes several fixes in a row, and lasts while they do" {
   expect arrivals([fix_at(900, 0), good, good, good, good])
     == "seeking settling settling arrived arrived"
+}
+
+test "fixes with no heading count toward arrival, alone or among others" {
+  walk = [good, good, good]
+  expect arrivals(walk, without_heading: [0, 1, 2]) == "settling settling arrived"
+  expect arrivals(walk, without_heading: [each(0..3)]) == "settling settling arrived"
 }
 
 test "one stray or imprecise fix ends an arrival, and the count starts again" {
@@ -144,11 +182,13 @@ type Precision = Int where -1 <= it <= 20
 type FixesNeeded = Int where 2 <= it <= 5
 
 test "arrival agrees with a plain model" (
-  steps: List<(Stray, Stray, Precision)>,
+  steps: List<(Stray, Stray, Precision, Bool)>,
   fixes_needed: FixesNeeded,
 ) {
   var walk = List<Fix>(), passes = List<Bool>(), expected = List<Text>()
-  for (east, north, precision) in steps {
+  var without_heading = List<Int>()
+  for (east, north, precision, has_heading) in steps {
+    if not has_heading { without_heading.push(walk.size) }
     walk.push(fix_at(east, north, precision_mm: precision))
     is_close = F64(east * east + north * north).sqrt() + F64(precision) <= 30.0
     passes.push(precision >= 0 and is_close)
@@ -168,4 +208,5 @@ test "arrival agrees with a plain model" (
   }
 
   expect arrivals(walk, fixes_needed) == expected.join(" ")
+  expect arrivals(walk, fixes_needed, without_heading) == expected.join(" ")
 }

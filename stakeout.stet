@@ -42,14 +42,20 @@ pub data FixWithoutHeading {
   precision_mm: Int,
 }
 
-// A fix of either kind.
+// A fix of either kind. The exports' claims use `as_any` too, so each has claims of its own.
 data AnyFix { position: Point, heading_tenths: Int?, precision_mm: Int }
 
 fn Fix.as_any(self) -> AnyFix {
+  claim result.position == @position and result.precision_mm == @precision_mm
+  claim result.heading_tenths == @heading_tenths
+
   AnyFix { position: @position, heading_tenths: @heading_tenths, precision_mm: @precision_mm }
 }
 
 fn FixWithoutHeading.as_any(self) -> AnyFix {
+  claim result.position == @position and result.precision_mm == @precision_mm
+  claim result.heading_tenths is none
+
   AnyFix { position: @position, heading_tenths: none, precision_mm: @precision_mm }
 }
 
@@ -285,6 +291,28 @@ fn fix_problem(fix: AnyFix, zone: Zone) -> BadFix? {
 
 fn arrival(streak: Int, fixes_needed: Int) -> Arrival {
   if streak == 0 { :seeking } else if streak < fixes_needed { :settling } else { :arrived }
+}
+
+// This is here to be proved. Two walks have got equally far, whichever of their fixes had headings.
+// The next fix has a heading in one and none in the other. Both get the same answer, apart from the
+// turn, and have again got equally far.
+pub fn heading_changes_only_the_turn(edit one: Stakeout, edit other: Stakeout, fix: Fix) -> Bool {
+  proved require one.target == other.target and one.streak == other.streak
+  proved require 0 <= fix.heading_tenths <= 3600
+  claim result
+  claim one.target == other.target and one.streak == other.streak
+
+  bare_fix = FixWithoutHeading { position: fix.position, precision_mm: fix.precision_mm }
+  full = one.guide(fix) catch reason {
+    _ = other.guide_without_heading(bare_fix) catch other_reason { return other_reason == reason }
+    return false
+  }
+
+  bare = other.guide_without_heading(bare_fix) catch _ { return false }
+  bare.arrival == full.arrival
+    and bare.distance_mm == full.distance_mm
+    and bare.offset_m == full.offset_m
+    and (fix.position == one.target.corner or bare.bearing_tenths == full.bearing_tenths)
 }
 
 // The claims' terms follow. They don't use the code's tests or constants, since a slip in one of

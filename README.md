@@ -64,9 +64,26 @@ int main(void) {
 | `offset_m.north`, `offset_m.east` | How far to walk, in metres. South and west are negative |
 | `arrival` | `seeking` if distance plus precision exceeds the tolerance, `settling` until `fixes_needed` fixes in a row are within it, and then `arrived` |
 
+Many receivers give no heading while they stand still. For such a fix, call `guide_without_heading`
+in place of `guide`. No value of `heading_tenths` means "none".
+
+```c
+stakeout_FixWithoutHeading still = {.position = fix.position, .precision_mm = 14};
+stakeout_GuidanceWithoutTurnOrBadFix bare =
+    stakeout_Stakeout_guide_without_heading(&stakeout, &still);
+if (bare.kind != stakeout_GuidanceWithoutTurnOrBadFix_ok) return 1;  // bare.failed says why.
+
+// Prints "bearing 323.1".
+if (bare.ok.bearing_tenths.is_some) printf("bearing %.1f\n", bare.ok.bearing_tenths.value / 10.0);
+```
+
+That answer has no `turn_tenths` at all, so take any earlier turn off the screen. Exactly on the
+corner it has no bearing either, and `bearing_tenths.is_some` is false. Its other fields are as
+above, and the two calls mix freely in a run.
+
 A `stakeout_Stakeout` is a small struct that needs no freeing. Use only one that `load` returned,
 and from one thread at a time. A refused corner leaves the one that you already have as it was, so
-stop calling `guide` on that, or it will lead to the previous corner.
+stop sending fixes to that, or it will lead to the previous corner.
 
 ## What's proved
 
@@ -76,24 +93,27 @@ stop calling `guide` on that, or it will lead to the previous corner.
 - The distance is the true one, rounded up to a millimetre, with no overflow anywhere in the zone.
 - A corner loads exactly when its zone's limits are in order and within a million kilometres of the
   origin, it's inside that zone, its tolerance isn't negative, and `fixes_needed` is at least 2.
-- A fix is refused exactly when it's outside the zone, its heading isn't from 0 to 3600, or its
-  precision is negative.
+- A fix is refused exactly when it's outside the zone, it has a heading that isn't from 0 to 3600,
+  or its precision is negative.
 - A refusal gives the first reason that applies, in the order of the two sentences above.
 - The turn is greater than -180 degrees and at most 180, and takes the heading to the reported bearing.
-- Exactly on the corner, the bearing is the heading, and the turn is 0.
+- Exactly on the corner, the bearing is the heading, and the turn is 0. With no heading, there's no
+  bearing there. The answer for a fix with no heading never has a turn, since its type has none.
+- Leaving out a heading that's in range changes no distance, offset or arrival state, for that fix
+  or a later one, and no bearing off the corner.
 - Each offset is right to a hundredth of a millimetre.
 - Off the corner, the bearing is right to the nearest tenth of a degree. Within a hundred-millionth
   of a degree of halfway between two tenths, it may be either.
-- Neither call allocates, frees or panics, whatever numbers it's given, and both always return.
+- No call allocates, frees or panics, whatever numbers it's given, and each always returns.
 
 ## Where the proofs stop
 
 - They're about the Stet source, and trust the compiler and the processor's floating point.
 - They take each fix at its word. A receiver that's farther off than its stated precision can still
   cause a false arrival.
-- They hold for a `stakeout_Stakeout` that `load` returned, and that only `guide` has changed since.
-  One that C has zeroed or overwritten isn't covered. It can refuse good fixes, report a false
-  arrival, or abort the controller.
+- They hold for a `stakeout_Stakeout` that `load` returned, and that only `guide` and
+  `guide_without_heading` have changed since. One that C has zeroed or overwritten isn't covered. It
+  can refuse good fixes, report a false arrival, or abort the controller.
 - A bearing is judged by a table of sines and cosines, which Stet's `to_radians`, `sin` and `cos`
   work out when the library is built. The proof takes those as right, and the code's own table uses
   `to_radians` too. proofs/direction.stet has its steps.
@@ -102,8 +122,9 @@ stop calling `guide` on that, or it will lead to the previous corner.
 
 - That bearings agree with `atan2`, both Stet's and C's. Those sines and cosines are checked against
   C's too, a hundred-millionth of a degree each side of all 3600 edges between bearings.
-- The built library as C sees it. test/hosts.sh makes a release, and checks a million random fixes
-  while it counts calls to the allocator. It needs `cc` with a GNU-style linker, and GNU coreutils.
+- The built library as C sees it. test/hosts.sh makes a release, runs the first example above,
+  and checks a million random fixes, with and without headings, while it counts calls to the
+  allocator. It needs `cc` with a GNU-style linker, and GNU coreutils.
 - The C caller: the sample walk, how it shows every turn, each refusal, and where it stops,
   including when a walk is cut off at any byte, or a read or a write fails partway.
 

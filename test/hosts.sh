@@ -15,6 +15,11 @@ compile() {
   cc -O2 -Wall -Wextra -Werror -iquote "$build" "$@" "$build/libstakeout.a" -pthread -lm
 }
 
+# Controllers are written like README.md's first example, so it has to go on working as it is.
+awk '/^```$/ && inside { exit } inside; /^```c$/ { inside = 1 }' README.md >"$build/example.c"
+compile "$build/example.c" -o "$build/example"
+[ "$("$build/example")" = "5000 mm, turn -126.9" ]
+
 compile hosts/c/replay.c -o "$build/replay"
 sh hosts/c/replay_test.sh "$build/replay"
 

@@ -1,5 +1,6 @@
 // Sends the built library a million random fixes, in the largest zone that it allows, and then goes
 // round the compass. Each answer is checked against the rules, and the heap is watched throughout.
+// A twin is sent the same fixes, about half of them with no heading, and has to agree.
 
 #include <math.h>
 #include <stdio.h>
@@ -87,10 +88,42 @@ static void check_directions(stakeout_Guidance guidance, int64_t east, int64_t n
   CHECK(fabs(remainder(heading + guidance.turn_tenths - bearing, 3600)) <= 0.500001);
 }
 
+// Sends the twin a fix that got `answer`. A bad heading is always kept, so that both runs break.
+static void check_twin(stakeout_Stakeout *twin, stakeout_Fix fix,
+                       stakeout_GuidanceOrBadFix answer) {
+  bool is_accepted = answer.kind == stakeout_GuidanceOrBadFix_ok;
+  if (fix.heading_tenths < 0 || fix.heading_tenths > 3600 || between(0, 1)) {
+    stakeout_GuidanceOrBadFix same = stakeout_Stakeout_guide(twin, &fix);
+    CHECK(same.kind == answer.kind);
+    CHECK(is_accepted ? same.ok.arrival == answer.ok.arrival : same.failed == answer.failed);
+    return;
+  }
+
+  stakeout_FixWithoutHeading bare_fix = {
+      .position = fix.position,
+      .precision_mm = fix.precision_mm,
+  };
+  stakeout_GuidanceWithoutTurnOrBadFix bare =
+      stakeout_Stakeout_guide_without_heading(twin, &bare_fix);
+  CHECK((bare.kind == stakeout_GuidanceWithoutTurnOrBadFix_ok) == is_accepted);
+  if (!is_accepted) {
+    CHECK(bare.failed == answer.failed);
+    return;
+  }
+
+  CHECK(bare.ok.arrival == answer.ok.arrival);
+  CHECK(bare.ok.distance_mm == answer.ok.distance_mm);
+  CHECK(bare.ok.offset_m.east == answer.ok.offset_m.east);
+  CHECK(bare.ok.offset_m.north == answer.ok.offset_m.north);
+  CHECK(bare.ok.bearing_tenths.is_some == (answer.ok.distance_mm > 0));
+  if (answer.ok.distance_mm > 0) CHECK(bare.ok.bearing_tenths.value == answer.ok.bearing_tenths);
+}
+
 // Returns how many of the fixes were arrivals.
 static long walk_around(stakeout_Target target) {
   stakeout_StakeoutOrBadTarget loaded = stakeout_Stakeout_load(&target);
   CHECK(loaded.kind == stakeout_StakeoutOrBadTarget_ok);
+  stakeout_Stakeout twin = stakeout_Stakeout_load(&target).ok;
 
   long arrivals = 0, in_a_row = 0;
   for (int i = 0; i < fixes_per_corner; i++) {
@@ -100,6 +133,7 @@ static long walk_around(stakeout_Target target) {
     fix.heading_tenths = scatter(1800, 1801);
     fix.precision_mm = scatter(10, 11);
     stakeout_GuidanceOrBadFix answer = stakeout_Stakeout_guide(&loaded.ok, &fix);
+    check_twin(&twin, fix, answer);
 
     int reason = reason_to_refuse(fix);
     CHECK((answer.kind == stakeout_GuidanceOrBadFix_ok) == (reason == no_reason));

@@ -18,6 +18,8 @@ It prints a line for each fix. These are the first and the last:
       5.000 m  bearing 323.1  left  126.9  north  +4.000  east  -3.000  seeking
       0.000 m  bearing 180.0  ahead   0.0  north  +0.000  east  +0.000  ARRIVED
 
+A fix with a lone `-` for its heading has none, and shows `no heading` in place of a turn.
+
 Every line of a walk has to end in LF or CR LF. If the last one doesn't, the log may have been cut
 off, so the replay reports that line instead of acting on it, and exits with 1. A log that's cut
 exactly between two lines can't be told from a whole one.
@@ -125,7 +127,8 @@ stop sending fixes to that, or it will lead to the previous corner.
 - The built library as C sees it. test/hosts.sh makes a release, runs the first example above,
   and checks a million random fixes, with and without headings, while it counts calls to the
   allocator. It needs `cc` with a GNU-style linker, and GNU coreutils.
-- The C caller: the sample walk, how it shows every turn, each refusal, and where it stops,
-  including when a walk is cut off at any byte, or a read or a write fails partway.
+- The C caller: the sample walk, how it shows every turn and a fix with no heading, each refusal,
+  and where it stops, including when a walk is cut off at any byte, or a read or a write fails
+  partway.
 
 To check all of it, run `stet prove --thorough`, and then `stet test --thorough --scripts`.

@@ -5,8 +5,9 @@
 //   corner EASTING NORTHING TOLERANCE FIXES_NEEDED
 //   fix EASTING NORTHING HEADING PRECISION
 //
-// Headings are in tenths of a degree, and lengths are in millimetres. A zone applies to the corners
-// that come after it. Every line has to end in LF or CR LF, even the last.
+// Headings are in tenths of a degree, and lengths are in millimetres. A fix that has no heading has
+// a lone - in its place. A zone applies to the corners that come after it. Every line has to end in
+// LF or CR LF, even the last.
 
 #define _POSIX_C_SOURCE 200809L
 
@@ -67,13 +68,40 @@ static void show_fix(Controller *controller, const stakeout_Fix *fix) {
          guidance.offset_m.north, guidance.offset_m.east, arrivals[guidance.arrival]);
 }
 
+// This keeps to the columns of show_fix.
+static void show_fix_without_heading(Controller *controller,
+                                     const stakeout_FixWithoutHeading *fix) {
+  stakeout_GuidanceWithoutTurnOrBadFix answer =
+      stakeout_Stakeout_guide_without_heading(&controller->stakeout, fix);
+  if (answer.kind != stakeout_GuidanceWithoutTurnOrBadFix_ok) {
+    printf("refused: %s\n", fix_problems[answer.failed]);
+    return;
+  }
+
+  stakeout_GuidanceWithoutTurn guidance = answer.ok;
+  char bearing[sizeof "359.9"] = "-";
+  if (guidance.bearing_tenths.is_some) {
+    snprintf(bearing, sizeof bearing, "%.1f", guidance.bearing_tenths.value / 10.0);
+  }
+
+  printf("%7.3f m  bearing %5s  no heading   north %+7.3f  east %+7.3f  %s\n",
+         guidance.distance_mm / 1000.0, bearing, guidance.offset_m.north, guidance.offset_m.east,
+         arrivals[guidance.arrival]);
+}
+
 static const char blanks[] = " \t\r\n";
 
-// Reads the rest of the line that strtok is on, which has to be just four whole numbers.
-static bool read_numbers(int64_t numbers[4]) {
+// Reads the rest of the line that strtok is on, which has to be just four whole numbers. Only a
+// fix's heading may be a lone - instead, which sets `lacks_heading`.
+static bool read_numbers(bool is_fix, int64_t numbers[4], bool *lacks_heading) {
   for (int i = 0; i < 4; i++) {
     char *word = strtok(NULL, blanks), *end;
     if (!word) return false;
+    if (is_fix && i == 2 && strcmp(word, "-") == 0) {
+      *lacks_heading = true;
+      continue;
+    }
+
     errno = 0;
     numbers[i] = strtoll(word, &end, 10);
     if (errno || *end) return false;
@@ -103,7 +131,11 @@ static const char *replay_line(Controller *controller, char *line, size_t length
   if (!keyword) return NULL;
 
   int64_t numbers[4];
-  if (!read_numbers(numbers)) return "expected a keyword and four whole numbers";
+  bool is_fix = strcmp(keyword, "fix") == 0, lacks_heading = false;
+  if (!read_numbers(is_fix, numbers, &lacks_heading)) {
+    return "expected a keyword and four whole numbers";
+  }
+
   stakeout_Point point = {.easting_mm = numbers[0], .northing_mm = numbers[1]};
 
   if (strcmp(keyword, "zone") == 0) {
@@ -124,8 +156,14 @@ static const char *replay_line(Controller *controller, char *line, size_t length
     return load_corner(controller, &target);
   }
 
-  if (strcmp(keyword, "fix") == 0) {
+  if (is_fix) {
     if (!controller->has_corner) return "a corner has to come before a fix";
+    if (lacks_heading) {
+      stakeout_FixWithoutHeading fix = {.position = point, .precision_mm = numbers[3]};
+      show_fix_without_heading(controller, &fix);
+      return NULL;
+    }
+
     stakeout_Fix fix = {
         .position = point,
         .heading_tenths = numbers[2],

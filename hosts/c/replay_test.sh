@@ -31,6 +31,7 @@ check "$(cat "$here/walk.txt")" 0 "$(cat "$here/walk.expected")"
 check_bytes "" 0 ""
 
 zone="zone 0 0 100 100"
+start="zone 0 0 100000 100000${lf}corner 50000 50000 30 2$lf"
 
 # Loading a corner starts the count again, and a refused fix says why.
 check "$zone
@@ -60,6 +61,49 @@ $(awk 'BEGIN { for (heading = 0; heading <= 3600; heading++) print "fix 5 0", he
     show("ahead", 0)
   }'
 )"
+
+# A fix with no heading shows all but the turn, and no earlier heading stands in.
+check "${start}fix 53000 46000 900 14
+fix 53000 46000 - 14" 0 "\
+  5.000 m  bearing 323.1  left  126.9  north  +4.000  east  -3.000  seeking
+  5.000 m  bearing 323.1  no heading   north  +4.000  east  -3.000  seeking"
+
+# It counts in the same run as the others. Exactly on the corner, it has no bearing.
+check "${start}fix 50003 50004 900 12
+fix 50000 50000 - 12
+fix 50000 50000 900 12" 0 "\
+  0.005 m  bearing 216.9  right 126.9  north  -0.004  east  -0.003  settling
+  0.000 m  bearing     -  no heading   north  +0.000  east  +0.000  ARRIVED
+  0.000 m  bearing  90.0  ahead   0.0  north  +0.000  east  +0.000  ARRIVED"
+
+# Due north is a bearing of 0, and isn't taken for none.
+check "${start}fix 50000 49000 - 12" 0 "\
+  1.000 m  bearing   0.0  no heading   north  +1.000  east  +0.000  seeking"
+
+# A walker can arrive with no heading at all, and the tolerance is the same.
+near="  0.005 m  bearing 216.9  no heading   north  -0.004  east  -0.003"
+check "$start$(printf 'fix 50003 50004 - %s\n' 25 26 25 25)" 0 "\
+$near  settling
+$near  seeking
+$near  settling
+$near  ARRIVED"
+
+# A refused fix breaks such a run too, and a heading of -1 doesn't mean none.
+check_breaks_run() {
+  check "${start}fix 50003 50004 - 12$lf$1${lf}fix 50003 50004 - 12" 0 "\
+$near  settling
+refused: $2
+$near  settling"
+}
+check_breaks_run "fix -1 0 - -1" "the fix is outside the zone"
+check_breaks_run "fix 50000 50000 - -1" "the precision is negative"
+check_breaks_run "fix 50000 50000 -1 12" "the heading is out of range"
+
+# Only a lone - means no heading, and only in a heading's place.
+for line in "fix 50000 50000 0 -" "fix - 50000 0 12" "fix 50000 - 0 12" "corner 50000 50000 - 2" \
+  "zone 0 0 - 100" "stake 5 5 - 0" "fix 5 5 -- 0" "fix 5 5 + 0" "fix 5 5 -" "fix 5 5 - 9 0"; do
+  check "$start$line" 1 "replay: line 3: expected a keyword and four whole numbers"
+done
 
 # No millimetre is lost on the way to the screen, even right across the largest zone.
 check "zone -1000000000000 -1000000000000 1000000000000 1000000000000
@@ -93,6 +137,7 @@ check_corner "$zone" "corner 5 5 30 1" "arrival needs at least 2 fixes"
 
 check "corner 5 5 30 3" 1 "replay: line 1: a zone has to come before a corner"
 check "fix 5 5 0 0" 1 "replay: line 1: a corner has to come before a fix"
+check "fix 5 5 - 0" 1 "replay: line 1: a corner has to come before a fix"
 check "stake 5 5 0 0" 1 "replay: line 1: expected zone, corner or fix"
 for numbers in "0 0 1" "0 0 1 1 1" "0 0 1 1.5" "0 0 1 9223372036854775808"; do
   check "zone $numbers" 1 "replay: line 1: expected a keyword and four whole numbers"
@@ -147,8 +192,6 @@ done
 # A comment may still end in CR LF, or be indented.
 check "$(printf '%s\r\n' "#" "  # A note." "$zone")" 0 ""
 
-start="zone 0 0 100000 100000${lf}corner 50000 50000 30 2$lf"
-
 # A log was cut off in its last precision, which was going to be 45 and so out of tolerance.
 no_ending="the line has no ending"
 for ending in "" "$cr"; do
@@ -177,7 +220,8 @@ for ending in "$lf" "$cr$lf"; do
 done
 
 # That goes for blanks too, and it's the reason whatever else is wrong with the line.
-for part in "# cut" "fix 500" " " "$cr" "@@@" "#${cr}fix" "corner 5 5 30 1" "stake 5 5 0 0"; do
+for part in "# cut" "fix 500" " " "$cr" "@@@" "#${cr}fix" "corner 5 5 30 1" "stake 5 5 0 0" \
+  "fix 50000 50000 - 4"; do
   check_bytes "$start$part" 1 "replay: line 3: $no_ending"
 done
 check_bytes "$(tr '\n' '\r' <"$here/walk.txt")" 1 "replay: line 1: $no_ending"

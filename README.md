@@ -26,8 +26,8 @@ exactly between two lines can't be told from a whole one.
 
 ## Call it
 
-Load a corner, and then call `guide` once for each fix. The generated stakeout.h has every type,
-and the reasons for which a corner or a fix is refused.
+Load a corner, and then call `guide` once for each fix that has a heading. The generated stakeout.h
+has every type, and the reasons for which a corner or a fix is refused.
 
 ```c
 #include <stdio.h>

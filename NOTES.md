@@ -8,11 +8,15 @@ None.
 2. I'm told that I've arrived when several fixes in a row are within tolerance, and no sooner.
 3. The turn faces me toward the corner the short way: more than -180 degrees, and at most 180.
 4. The distance is right anywhere in the zone, with no overflow, and other coordinates are refused.
-5. A call for a fix never allocates or frees memory.
+5. A call for a fix, to begin a measurement or to read its record never allocates or frees memory.
 6. No number that the controller passes can crash it or hang it.
 7. The replay never shows guidance from a line that wasn't written to its end.
 8. Whether I've arrived never depends on whether my fixes have a heading.
 9. I'm never given a turn for a fix that has no heading.
+10. A stake never passes while its miss plus the worst precision of its fixes exceeds the tolerance.
+11. A result is the mean of exactly as many fixes as I asked for, all sent since I began measuring,
+    and within my spread limit.
+12. Measuring never changes my guidance, or whether I've arrived.
 
 ## Other rules
 - The controller gives the zone's limits, and the count of fixes, which is 2 or more.
@@ -38,11 +42,28 @@ None.
   no turn. No earlier heading is used in its place. The two kinds of fix mix freely in a run.
 - Exactly on the corner, the bearing is the heading, and the turn is 0. With no heading, there's no
   bearing there either.
+- A measurement begins at the loaded corner, whether or not I've arrived. It's refused unless its
+  count is from 2 to 1,000,000, and then unless its spread limit is 0 or more.
+- Beginning again, or loading a corner, discards any measurement. A refusal of either leaves it.
+- Each later fix is taken, with or without a heading, however far it is from the corner. One that's
+  refused, or whose precision alone exceeds the tolerance, is only counted as skipped.
+- The spread is the larger of the ranges of the taken fixes' eastings and northings. A fix that
+  would put it over the limit drops the earlier fixes, and their precisions, and becomes the first.
+  That counts a restart, and the counts of skips and restarts carry on.
+- Once a measurement holds its count of fixes, later fixes change nothing in it, not even its skips.
+- The counts of skips and restarts stop at 2^63 - 1, the most that the controller's integers hold.
+- Only a finished measurement has a position or a verdict. Each coordinate of its mean is to the
+  nearest millimetre, and an exact half goes away from the corner. The miss and the offsets are
+  from that rounded position. It passes exactly when the miss plus the worst precision is at most
+  the tolerance.
+- In a walk, a `measure` or `record` line is checked for its form, then for a corner before it, and
+  then for its count and its limit. A line with an unknown keyword gets "expected zone, corner, fix,
+  measure or record" only if it has four whole numbers.
 - In a walk, a lone `-` in place of a fix's heading means none, and anywhere else it's unreadable.
   The replay shows `no heading` in the turn's columns, and `-` for a missing bearing.
-- The replay program shows a refused fix and goes on. It stops with exit code 1 at a refused corner,
-  a failed read or write, or a line that it can't read, such as one with a zero byte. Its lines end
-  in LF or CR LF, and a comment that goes on after a CR is refused.
+- The replay program shows a refused fix and goes on. It stops with exit code 1 at a refused corner
+  or measurement, a failed read or write, or a line that it can't read, such as one with a zero
+  byte. Its lines end in LF or CR LF, and a comment that goes on after a CR is refused.
 - Anything after a walk's last LF, even a blank, stops the replay with "the line has no ending".
   That comes before any other fault in the line's text, but a failed read keeps its own reason. An
   empty walk succeeds.

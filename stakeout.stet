@@ -1,12 +1,15 @@
-// Guides a surveyor to a property corner, one position fix at a time.
+// Guides a surveyor to a property corner, one position fix at a time, and measures the stake that
+// they set there.
 //
 // The exports take plain numbers and fail on bad ones, since a broken `require` or `where` would
 // abort the field controller, just as a panic would.
 
 must not panic
 
+import ./average { Sample }
 import ./direction { Bearing, Offset, Turn, full_turn, is_nearest_bearing }
 import ./grid { GridPoint, Point, Zone, is_within }
+import ./measurement { BadPlan, Measurement, Plan, Record }
 
 // A corner to stake out.
 pub data Target {
@@ -97,6 +100,7 @@ pub type Stakeout {
   target: Target,
   // How many of the latest fixes were within tolerance. It stops counting at `fixes_needed`.
   streak: Int = 0,
+  measurement: Measurement? = none,
   // Every fix since the corner was loaded, even the refused ones. Only proofs have this.
   fixes: ProofOnly<List<AnyFix>> = proof_only([]),
 }
@@ -104,7 +108,7 @@ pub type Stakeout {
   claim 0 <= @streak <= @target.fixes_needed and ends_with_good_fixes(@fixes, @streak, @target)
   claim @streak == @target.fixes_needed or not ends_with_good_fixes(@fixes, @streak + 1, @target)
 
-// Call this again to change corners, or to start counting fixes afresh.
+// Call this again to change corners, or to start counting fixes afresh. It has no measurement yet.
 export fn Stakeout.load(target: Target) -> Stakeout fails BadTarget {
   claim never allocates
   claim never frees
@@ -255,9 +259,32 @@ export fn Stakeout.guide_without_heading(edit self, fix: FixWithoutHeading) -> G
   @follow(fix.as_any())
 }
 
-// Counts a fix toward arrival, and works out all that doesn't depend on which way the walker faces.
+// Begins to measure the stake with the fixes that follow, and discards any earlier measurement. A
+// refusal changes nothing.
+export fn Stakeout.measure(edit self, plan: Plan) fails BadPlan {
+  claim never allocates
+  claim never frees
+  claim terminates
+
+  @measurement = Measurement.begin(plan)
+}
+
+// Call this at any time, to see how far the measurement has got, or its result.
+export fn Stakeout.record(self) -> Record {
+  claim never allocates
+  claim never frees
+  claim terminates
+
+  current = @measurement else return :no_measurement
+  current.record(@target.corner, @target.tolerance_mm)
+}
+
+// Counts a fix toward arrival and any measurement, and works out all that doesn't depend on which
+// way the walker faces.
 fn Stakeout.follow(edit self, fix: AnyFix) -> GuidanceWithoutTurn {
   @fixes = proof_only(@fixes + [fix])
+  if edit @measurement is some(current) { current.add(sample_of(fix, @target)) }
+
   if fix_problem(fix, @target.zone) is some(problem) {
     @streak = 0
     fail problem
@@ -287,6 +314,13 @@ fn fix_problem(fix: AnyFix, zone: Zone) -> BadFix? {
 
   if fix.precision_mm < 0 { return :negative_precision }
   none
+}
+
+// A measurement skips a fix that's refused, or whose precision alone exceeds the tolerance.
+fn sample_of(fix: AnyFix, target: Target) -> Sample? {
+  if fix_problem(fix, target.zone) is not none { return none }
+  if fix.precision_mm > target.tolerance_mm { return none }
+  Sample { position: fix.position, precision_mm: fix.precision_mm }
 }
 
 fn arrival(streak: Int, fixes_needed: Int) -> Arrival {

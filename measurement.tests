@@ -1,0 +1,148 @@
+// These go through a Stakeout, as a controller does.
+
+import ./grid { Zone }
+import ./stakeout { Fix, FixWithoutHeading, Stakeout, Target }
+
+fn point(easting_mm: Int, northing_mm: Int) -> Point { Point { easting_mm, northing_mm } }
+
+const target = Target {
+  zone: Zone { south_west: point(0, 0), north_east: point(100_000, 100_000) },
+  corner: point(50_000, 50_000),
+  tolerance_mm: 30,
+  fixes_needed: 2,
+}
+
+fn measuring(fix_count: Int, spread_limit_mm: Int) -> Stakeout {
+  var stakeout = Stakeout.load(target)
+  stakeout.measure(Plan { fix_count, spread_limit_mm })
+  stakeout
+}
+
+// Returns the fix's arrival state as a word.
+fn Stakeout.send(edit self, easting: Int, northing: Int, heading: Int?, precision_mm: Int) -> Text {
+  position = point(easting, northing)
+  if heading is some(heading_tenths) {
+    @guide(Fix { position, heading_tenths, precision_mm }).arrival.name catch _ { "refused" }
+  } else {
+    fix = FixWithoutHeading { position, precision_mm }
+    @guide_without_heading(fix).arrival.name catch _ { "refused" }
+  }
+}
+
+fn Stakeout.stake(self) -> Stake {
+  :finished(stake) = @record() else panic("the measurement hasn't finished")
+  stake
+}
+
+fn progress(fixes_taken: Int, fix_count: Int, skipped: Int = 0, restarts: Int = 0) -> Record {
+  :measuring(Progress { fixes_taken, fix_count, skipped, restarts })
+}
+
+test "the record has no measurement, then its progress, and then a result that stays" {
+  var stakeout = Stakeout.load(target)
+  expect stakeout.record() == :no_measurement
+
+  stakeout.measure(Plan { fix_count: 3, spread_limit_mm: 20 })
+  _ = stakeout.send(50_002, 50_003, 900, 12)
+  expect stakeout.record() == progress(1, 3)
+
+  _ = stakeout.send(50_004, 50_005, none, 14)
+  _ = stakeout.send(50_003, 50_004, none, 10)
+  stake = Stake {
+    passes: true,
+    position: point(50_003, 50_004),
+    miss_mm: 5,
+    offset_m: Offset { east: -0.003, north: -0.004 },
+    spread_mm: 2,
+    worst_precision_mm: 14,
+    fix_count: 3,
+    skipped: 0,
+    restarts: 0,
+  }
+
+  expect stakeout.stake() == stake
+
+  _ = stakeout.send(each(53_000, 50_003, -1), 50_004, 0, 12)
+  expect stakeout.stake() == stake
+}
+
+test "a stake passes exactly at the tolerance, and fails a millimetre over" {
+  (precision_mm, passes) = each((25, true), (26, false))
+  var stakeout = measuring(2, 20)
+  _ = stakeout.send(50_003, 50_004, none, precision_mm)
+  _ = stakeout.send(50_003, 50_004, none, 12)
+  expect stakeout.stake().passes == passes
+}
+
+test "a spread may reach its limit, and a millimetre more restarts" {
+  var steady = measuring(2, 40), moved = measuring(2, 39)
+  for easting in [50_020, 49_980] {
+    expect steady.send(easting, 50_000, none, 14) == "seeking"
+    expect moved.send(easting, 50_000, none, 14) == "seeking"
+  }
+
+  expect steady.stake().passes and steady.stake().spread_mm == 40
+  expect moved.record() == progress(1, 2, restarts: 1)
+}
+
+test "a fix from before the measurement counts toward arrival, and isn't averaged" {
+  var stakeout = Stakeout.load(target)
+  expect stakeout.send(50_000, 50_000, 0, 12) == "settling"
+  stakeout.measure(Plan { fix_count: 2, spread_limit_mm: 5 })
+  expect stakeout.send(50_001, 49_999, 0, 12) == "arrived"
+  expect stakeout.send(50_002, 49_998, 0, 12) == "arrived"
+  expect stakeout.stake().position == point(50_002, 49_998)
+}
+
+test "a refused or imprecise fix is only counted" {
+  var stakeout = measuring(2, 20)
+  _ = stakeout.send(50_100, 50_000, 0, 30)
+  _ = stakeout.send(90_000, 90_000, 0, 31)
+  _ = stakeout.send(-1, 0, 0, 12)
+  _ = stakeout.send(50_100, 50_000, 3601, 12)
+  _ = stakeout.send(50_100, 50_000, none, -1)
+  expect stakeout.record() == progress(1, 2, skipped: 4)
+}
+
+test "a pole that creeps restarts, and the dropped fixes' precision goes with them" {
+  var stakeout = measuring(3, 10)
+  _ = stakeout.send(50_000, 50_000, 0, 29)
+  _ = stakeout.send(-1, 0, 0, 12)
+  for northing in [50_006, 50_012, 50_012, 50_013] { _ = stakeout.send(50_000, northing, 0, 12) }
+
+  stake = stakeout.stake()
+  expect stake.passes and stake.position == point(50_000, 50_012) and stake.worst_precision_mm == 12
+  expect stake.skipped == 1 and stake.restarts == 1
+}
+
+test "beginning again discards the fixes and the counts" {
+  var stakeout = measuring(each(2, 3), 5)
+  for easting in [-1, 0, 50_000, 50_000] { _ = stakeout.send(easting, 50_000, 0, 12) }
+  stakeout.measure(Plan { fix_count: 1_000_000, spread_limit_mm: 0 })
+  expect stakeout.record() == progress(0, 1_000_000)
+}
+
+test "a bad plan is refused, its count first, and the old measurement can still finish" {
+  var stakeout = measuring(2, 20)
+  _ = stakeout.send(50_003, 50_004, 0, 12)
+
+  fix_count = each(1, 0, -1, 1_000_001, Int.min_value(), Int.max_value())
+  spread_limit_mm = each(-1, Int.min_value())
+  expect stakeout.measure(Plan { fix_count, spread_limit_mm }) fails :fix_count_out_of_range
+  expect stakeout.measure(Plan { fix_count, spread_limit_mm: 5 }) fails :fix_count_out_of_range
+  expect stakeout.measure(Plan { fix_count: 2, spread_limit_mm }) fails :negative_spread_limit
+  expect stakeout.record() == progress(1, 2)
+
+  _ = stakeout.send(50_003, 50_004, 0, 12)
+  expect stakeout.stake().passes
+}
+
+test "a miss plus a huge precision doesn't overflow into a pass" {
+  most = Int.max_value()
+  var stakeout = Stakeout.load(Target { ..target, tolerance_mm: most })
+  stakeout.measure(Plan { fix_count: 2, spread_limit_mm: most })
+  (precision_mm, passes) = each((most - 5, true), (most, false))
+  _ = stakeout.send(0, 0, none, precision_mm)
+  _ = stakeout.send(99_994, 99_992, none, 0)
+  expect stakeout.stake().miss_mm == 5 and stakeout.stake().passes == passes
+}

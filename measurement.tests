@@ -146,3 +146,106 @@ test "a miss plus a huge precision doesn't overflow into a pass" {
   _ = stakeout.send(99_994, 99_992, none, 0)
   expect stakeout.stake().miss_mm == 5 and stakeout.stake().passes == passes
 }
+
+// These are small, so that generated fixes fall on both sides of the spread limit and the
+// tolerance.
+type Stray = Int where -4 <= it <= 4
+type Precision = Int where -1 <= it <= 7
+type FixCount = Int where 1 <= it <= 5
+type SpreadLimit = Int where -1 <= it <= 8
+data Reading { east: Stray, north: Stray, precision: Precision, has_heading: Bool }
+type Step = fixes(List<Reading>) | measure(FixCount, SpreadLimit) | load
+
+// The zone ends 3 mm east of the corner.
+const tight = Target {
+  ..target,
+  zone: Zone { south_west: point(0, 0), north_east: point(50_003, 100_000) },
+  tolerance_mm: 6,
+}
+
+fn range_of(numbers: [Int]) -> Int { (numbers.max() else 0) - (numbers.min() else 0) }
+
+fn spread_of(readings: [Reading]) -> Int {
+  max(range_of(readings.map(fix => fix.east)), range_of(readings.map(fix => fix.north)))
+}
+
+// `round` takes a half away from 0, which is the corner here.
+fn mean_of(strays: [Int]) -> Int {
+  (F64(strays.sum()) / F64(strays.size)).round().to_int() else panic("there are no fixes")
+}
+
+// A plain model, which works the record out afresh from every fix since the measurement began.
+fn expected_record(plan: Plan, sent: [Reading]) -> Record {
+  var taken = List<Reading>(), skipped = 0, restarts = 0
+  for reading in sent {
+    if taken.size == plan.fix_count { break }
+    if reading.east > 3 or reading.precision < 0 or reading.precision > 6 {
+      skipped += 1
+    } else if spread_of(taken + [reading]) > plan.spread_limit_mm {
+      taken = [reading]
+      restarts += 1
+    } else {
+      taken.push(reading)
+    }
+  }
+
+  if taken.size < plan.fix_count {
+    return progress(taken.size, plan.fix_count, skipped, restarts)
+  }
+
+  east = mean_of(taken.map(fix => fix.east))
+  north = mean_of(taken.map(fix => fix.north))
+  var miss_mm = 0
+  while miss_mm * miss_mm < east * east + north * north { miss_mm += 1 }
+  worst_precision_mm = taken.map(fix => fix.precision).max() else panic("there are no fixes")
+  :finished(Stake {
+    passes: miss_mm + worst_precision_mm <= 6,
+    position: point(50_000 + east, 50_000 + north),
+    miss_mm,
+    offset_m: Offset { east: F64(-east) / 1000.0, north: F64(-north) / 1000.0 },
+    spread_mm: spread_of(taken),
+    worst_precision_mm,
+    fix_count: plan.fix_count,
+    skipped,
+    restarts,
+  })
+}
+
+test "the record agrees with a plain model, and arrival with a twin that never measures" (
+  steps: List<Step>,
+) {
+  var stakeout = Stakeout.load(tight), twin = Stakeout.load(tight)
+  var plan: Plan? = none, sent = List<Reading>()
+  for step in steps {
+    match step {
+      :load => {
+        stakeout = Stakeout.load(tight)
+        twin = Stakeout.load(tight)
+        plan = none
+      }
+      :measure(fix_count, spread_limit_mm) => {
+        next = Plan { fix_count, spread_limit_mm }
+        if fix_count < 2 or spread_limit_mm < 0 {
+          expect stakeout.measure(next) fails _
+        } else {
+          stakeout.measure(next)
+          plan = next
+          sent.clear()
+        }
+      }
+      :fixes(readings) => for reading in readings {
+        (easting, northing) = (50_000 + reading.east, 50_000 + reading.north)
+        heading: Int? = if reading.has_heading { 900 } else { none }
+        expect stakeout.send(easting, northing, heading, reading.precision)
+          == twin.send(easting, northing, heading, reading.precision)
+        sent.push(reading)
+      }
+    }
+
+    if plan is some(current) {
+      expect stakeout.record() == expected_record(current, sent)
+    } else {
+      expect stakeout.record() == :no_measurement
+    }
+  }
+}

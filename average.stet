@@ -14,6 +14,8 @@ type Axis { sum: Int, low: Int, high: Int }
 fn Axis.of(coordinate: Int) -> Axis { Axis { sum: coordinate, low: coordinate, high: coordinate } }
 
 fn Axis.including(self, coordinate: Int) -> Axis {
+  proved require Int.min_value() <= @sum + coordinate <= Int.max_value()
+
   Axis { sum: @sum + coordinate, low: min(@low, coordinate), high: max(@high, coordinate) }
 }
 
@@ -120,9 +122,21 @@ spec fn northings_of(samples: [Sample]) -> [Int] {
 
 spec fn range(numbers: [Int]) -> Int { highest(numbers) - lowest(numbers) }
 
-pub spec fn highest(numbers: [Int]) -> Int { numbers.max() else 0 }
+pub spec fn highest(numbers: [Int]) -> Int {
+  claim every number in numbers { number <= result }
+  claim numbers.is_empty() or numbers.has(result)
 
-spec fn lowest(numbers: [Int]) -> Int { numbers.min() else 0 }
+  last = numbers.last() else return 0
+  if numbers.size == 1 { last } else { max(highest(numbers[..numbers.size - 1]), last) }
+}
+
+spec fn lowest(numbers: [Int]) -> Int {
+  claim every number in numbers { number >= result }
+  claim numbers.is_empty() or numbers.has(result)
+
+  last = numbers.last() else return 0
+  if numbers.size == 1 { last } else { min(lowest(numbers[..numbers.size - 1]), last) }
+}
 
 spec fn Axis.describes(self, coordinates: [Int]) -> Bool {
   @sum == coordinates.sum() and @low == lowest(coordinates) and @high == highest(coordinates)

@@ -6,10 +6,10 @@
 
 must not panic
 
-import ./average { Sample }
+import ./average { Sample, is_mean }
 import ./direction { Bearing, Offset, Turn, full_turn, is_nearest_bearing }
 import ./grid { GridPoint, Point, Zone, is_within }
-import ./measurement { BadPlan, Measurement, Plan, Record }
+import ./measurement { BadPlan, Measurement, Plan, Record, is_record_of, is_steady }
 
 // A corner to stake out.
 pub data Target {
@@ -115,6 +115,7 @@ export fn Stakeout.load(target: Target) -> Stakeout fails BadTarget {
   claim terminates
   claim succeeds == is_loadable(target)
   claim if succeeds { result.target == target and result.fixes.is_empty() }
+  claim if succeeds { result.measurement is none }
 
   // A refusal gives the first reason that applies.
   claim if not is_allowed(target.zone) {
@@ -147,6 +148,7 @@ export fn Stakeout.guide(edit self, fix: Fix) -> Guidance fails BadFix {
   claim terminates
   claim succeeds == is_usable(fix.as_any(), @target.zone)
   claim @target == old @target and @fixes == old @fixes + [fix.as_any()]
+  claim was_sent(fix.as_any(), old @measurement, @measurement, @target)
 
   // A refusal gives the first reason that applies.
   claim if not is_inside(fix.position, @target.zone) {
@@ -231,6 +233,7 @@ export fn Stakeout.guide_without_heading(edit self, fix: FixWithoutHeading) -> G
   claim never frees
   claim terminates
   claim @target == old @target and @fixes == old @fixes + [fix.as_any()]
+  claim was_sent(fix.as_any(), old @measurement, @measurement, @target)
 
   // It's refused for its position, and then for its precision, and for nothing else.
   claim if not is_inside(fix.position, @target.zone) {
@@ -265,6 +268,17 @@ export fn Stakeout.measure(edit self, plan: Plan) fails BadPlan {
   claim never allocates
   claim never frees
   claim terminates
+  claim @target == old @target and @streak == old @streak and @fixes == old @fixes
+  claim if fails { identical(self, old self) }
+
+  // A refusal gives the first reason that applies.
+  claim if not 2 <= plan.fix_count <= 1_000_000 {
+    fails :fix_count_out_of_range
+  } else if plan.spread_limit_mm < 0 {
+    fails :negative_spread_limit
+  } else {
+    succeeds and @measurement is some(begun) and begun.plan == plan and begun.sent.is_empty()
+  }
 
   @measurement = Measurement.begin(plan)
 }
@@ -274,6 +288,29 @@ export fn Stakeout.record(self) -> Record {
   claim never allocates
   claim never frees
   claim terminates
+  claim if @measurement is some(current) {
+    is_record_of(result, current, @target.corner, @target.tolerance_mm)
+  } else {
+    result is :no_measurement
+  }
+
+  // A stake never passes while its miss plus the precision of any of its fixes exceeds the
+  // tolerance.
+  claim if result is :finished(stake) and stake.passes and @measurement is some(current) {
+    every sample in current.tally().held {
+      is_within(stake.position, @target.corner, @target.tolerance_mm - sample.precision_mm)
+    }
+  }
+
+  // A result is the mean of as many fixes as were asked for, all sent since the measurement began,
+  // and within its spread limit.
+  claim if result is :finished(stake) and @measurement is some(current) {
+    held = current.tally().held
+    is_mean(stake.position, held, @target.corner)
+      and held.size == current.plan.fix_count
+      and (every sample in held { current.sent.has(sample) })
+      and is_steady(held, current.plan.spread_limit_mm)
+  }
 
   current = @measurement else return :no_measurement
   current.record(@target.corner, @target.tolerance_mm)
@@ -318,6 +355,8 @@ fn fix_problem(fix: AnyFix, zone: Zone) -> BadFix? {
 
 // A measurement skips a fix that's refused, or whose precision alone exceeds the tolerance.
 fn sample_of(fix: AnyFix, target: Target) -> Sample? {
+  proved require is_allowed(target.zone)
+
   if fix_problem(fix, target.zone) is not none { return none }
   if fix.precision_mm > target.tolerance_mm { return none }
   Sample { position: fix.position, precision_mm: fix.precision_mm }
@@ -386,4 +425,21 @@ spec fn is_good(fix: AnyFix, target: Target) -> Bool {
 spec fn ends_with_good_fixes(fixes: [AnyFix], count: Int, target: Target) -> Bool {
   0 <= count <= fixes.size
     and every i in fixes.size - count..fixes.size { is_good(fixes[i], target) }
+}
+
+// Whether a measurement, if there is one, was sent just this fix, and was told to skip it exactly
+// if it's refused or too imprecise.
+spec fn was_sent(fix: AnyFix, before: Measurement?, after: Measurement?, target: Target) -> Bool {
+  earlier = before else return after is none
+  later = after else return false
+  last = later.sent.last() else return false
+
+  is_taken = is_usable(fix, target.zone) and fix.precision_mm <= target.tolerance_mm
+  later.plan == earlier.plan
+    and later.sent == earlier.sent + [last]
+    and if last is some(sample) {
+      is_taken and sample.position == fix.position and sample.precision_mm == fix.precision_mm
+    } else {
+      not is_taken
+    }
 }

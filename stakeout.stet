@@ -388,6 +388,37 @@ pub fn heading_changes_only_the_turn(edit one: Stakeout, edit other: Stakeout, f
     and (fix.position == one.target.corner or bare.bearing_tenths == full.bearing_tenths)
 }
 
+// This is here to be proved too. Two walks have got equally far, whatever each has been measuring.
+// The next fix gets the same answer in both, and they've again got equally far. `measure` claims
+// that it leaves a walk where it was.
+pub fn measuring_changes_no_guidance(
+  edit one: Stakeout,
+  edit other: Stakeout,
+  fix: Fix,
+  has_heading: Bool,
+) -> Bool {
+  proved require one.target == other.target and one.streak == other.streak
+  claim result
+  claim one.target == other.target and one.streak == other.streak
+
+  if has_heading {
+    full = one.guide(fix) catch reason {
+      _ = other.guide(fix) catch other_reason { return other_reason == reason }
+      return false
+    }
+
+    return (other.guide(fix) == full) catch _ { false }
+  }
+
+  bare_fix = FixWithoutHeading { position: fix.position, precision_mm: fix.precision_mm }
+  bare = one.guide_without_heading(bare_fix) catch reason {
+    _ = other.guide_without_heading(bare_fix) catch other_reason { return other_reason == reason }
+    return false
+  }
+
+  (other.guide_without_heading(bare_fix) == bare) catch _ { false }
+}
+
 // The claims' terms follow. They don't use the code's tests or constants, since a slip in one of
 // those would then change the claims too.
 

@@ -4,14 +4,18 @@
 //   zone MIN_EASTING MIN_NORTHING MAX_EASTING MAX_NORTHING
 //   corner EASTING NORTHING TOLERANCE FIXES_NEEDED
 //   fix EASTING NORTHING HEADING PRECISION
+//   measure COUNT SPREAD_LIMIT
+//   record
 //
 // Headings are in tenths of a degree, and lengths are in millimetres. A fix that has no heading has
 // a lone - in its place. A zone applies to the corners that come after it. Every line has to end in
-// LF or CR LF, even the last.
+// LF or CR LF, even the last. `measure` begins to measure the stake, and `record` prints a line
+// with that measurement's progress or result.
 
 #define _POSIX_C_SOURCE 200809L
 
 #include <errno.h>
+#include <inttypes.h>
 #include <stdio.h>
 #include <stdlib.h>
 #include <string.h>
@@ -29,6 +33,11 @@ static const char *const fix_problems[] = {
     [stakeout_BadFix_outside_zone] = "the fix is outside the zone",
     [stakeout_BadFix_heading_out_of_range] = "the heading is out of range",
     [stakeout_BadFix_negative_precision] = "the precision is negative",
+};
+
+static const char *const plan_problems[] = {
+    [stakeout_BadPlan_fix_count_out_of_range] = "a measurement needs 2 to 1000000 fixes",
+    [stakeout_BadPlan_negative_spread_limit] = "the spread limit is negative",
 };
 
 static const char *const arrivals[] = {
@@ -89,15 +98,41 @@ static void show_fix_without_heading(Controller *controller,
          arrivals[guidance.arrival]);
 }
 
+static void show_record(const Controller *controller) {
+  stakeout_Record record = stakeout_Stakeout_record(&controller->stakeout);
+  if (record.kind == stakeout_Record_no_measurement) {
+    printf("stake: none\n");
+    return;
+  }
+
+  if (record.kind == stakeout_Record_measuring) {
+    stakeout_Progress progress = record.measuring;
+    printf("stake: measuring %" PRId64 " of %" PRId64 "  skipped %" PRId64 "  restarts %" PRId64
+           "\n",
+           progress.fixes_taken, progress.fix_count, progress.skipped, progress.restarts);
+    return;
+  }
+
+  // The zone doesn't limit a precision, so a double might not hold all of its digits.
+  stakeout_Stake stake = record.finished;
+  printf("stake: %s  at %.3f %.3f  miss %.3f  north %+.3f  east %+.3f  spread %.3f"
+         "  precision %" PRId64 ".%03" PRId64 "  fixes %" PRId64 "  skipped %" PRId64
+         "  restarts %" PRId64 "\n",
+         stake.passes ? "PASS" : "FAIL", stake.position.easting_mm / 1000.0,
+         stake.position.northing_mm / 1000.0, stake.miss_mm / 1000.0, stake.offset_m.north,
+         stake.offset_m.east, stake.spread_mm / 1000.0, stake.worst_precision_mm / 1000,
+         stake.worst_precision_mm % 1000, stake.fix_count, stake.skipped, stake.restarts);
+}
+
 static const char blanks[] = " \t\r\n";
 
-// Reads the rest of the line that strtok is on, which has to be just four whole numbers. Only a
-// fix's heading may be a lone - instead, which sets `lacks_heading`.
-static bool read_numbers(bool is_fix, int64_t numbers[4], bool *lacks_heading) {
-  for (int i = 0; i < 4; i++) {
+// Reads the rest of the line that strtok is on, which has to be just `count` whole numbers. Only a
+// fix passes `lacks_heading`, which is set if its heading is a lone - instead.
+static bool read_numbers(int count, int64_t numbers[], bool *lacks_heading) {
+  for (int i = 0; i < count; i++) {
     char *word = strtok(NULL, blanks), *end;
     if (!word) return false;
-    if (is_fix && i == 2 && strcmp(word, "-") == 0) {
+    if (lacks_heading && i == 2 && strcmp(word, "-") == 0) {
       *lacks_heading = true;
       continue;
     }
@@ -108,6 +143,27 @@ static bool read_numbers(bool is_fix, int64_t numbers[4], bool *lacks_heading) {
   }
 
   return !strtok(NULL, blanks);
+}
+
+static const char no_corner_to_measure[] = "a corner has to come before a measurement";
+
+// These two take the rest of the line that strtok is on, and return what's wrong with it, or NULL.
+static const char *replay_measure(Controller *controller) {
+  int64_t numbers[2];
+  if (!read_numbers(2, numbers, NULL)) return "expected measure and two whole numbers";
+  if (!controller->has_corner) return no_corner_to_measure;
+
+  stakeout_Plan plan = {.fix_count = numbers[0], .spread_limit_mm = numbers[1]};
+  stakeout_NothingOrBadPlan begun = stakeout_Stakeout_measure(&controller->stakeout, &plan);
+  return begun.kind == stakeout_NothingOrBadPlan_ok ? NULL : plan_problems[begun.failed];
+}
+
+static const char *replay_record(const Controller *controller) {
+  if (strtok(NULL, blanks)) return "expected nothing after record";
+  if (!controller->has_corner) return no_corner_to_measure;
+
+  show_record(controller);
+  return NULL;
 }
 
 // A carriage return may have been meant to end the comment, which would then hide the next line.
@@ -129,10 +185,12 @@ static const char *replay_line(Controller *controller, char *line, size_t length
 
   const char *keyword = strtok(line, blanks);
   if (!keyword) return NULL;
+  if (strcmp(keyword, "measure") == 0) return replay_measure(controller);
+  if (strcmp(keyword, "record") == 0) return replay_record(controller);
 
   int64_t numbers[4];
   bool is_fix = strcmp(keyword, "fix") == 0, lacks_heading = false;
-  if (!read_numbers(is_fix, numbers, &lacks_heading)) {
+  if (!read_numbers(4, numbers, is_fix ? &lacks_heading : NULL)) {
     return "expected a keyword and four whole numbers";
   }
 
@@ -173,7 +231,7 @@ static const char *replay_line(Controller *controller, char *line, size_t length
     return NULL;
   }
 
-  return "expected zone, corner or fix";
+  return "expected zone, corner, fix, measure or record";
 }
 
 int main(void) {

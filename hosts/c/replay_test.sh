@@ -138,7 +138,7 @@ check_corner "$zone" "corner 5 5 30 1" "arrival needs at least 2 fixes"
 check "corner 5 5 30 3" 1 "replay: line 1: a zone has to come before a corner"
 check "fix 5 5 0 0" 1 "replay: line 1: a corner has to come before a fix"
 check "fix 5 5 - 0" 1 "replay: line 1: a corner has to come before a fix"
-check "stake 5 5 0 0" 1 "replay: line 1: expected zone, corner or fix"
+check "stake 5 5 0 0" 1 "replay: line 1: expected zone, corner, fix, measure or record"
 for numbers in "0 0 1" "0 0 1 1 1" "0 0 1 1.5" "0 0 1 9223372036854775808"; do
   check "zone $numbers" 1 "replay: line 1: expected a keyword and four whole numbers"
 done
@@ -225,6 +225,106 @@ for part in "# cut" "fix 500" " " "$cr" "@@@" "#${cr}fix" "corner 5 5 30 1" "sta
   check_bytes "$start$part" 1 "replay: line 3: $no_ending"
 done
 check_bytes "$(tr '\n' '\r' <"$here/walk.txt")" 1 "replay: line 1: $no_ending"
+
+# Takes a walk's lines, with a semicolon or a line break between them, and what its records show.
+# Its fixes have to show just what they would if nothing were measured.
+check_records() {
+  walk=$start$(printf '%s\n' "$1" | tr ';' '\n' | sed 's/^ *//')
+  printf '%s\n' "$walk" | grep -v -e ^measure -e ^record | "$replay" >"$scratch/guidance"
+  printf '%s\n' "$2" >"$scratch/records"
+  check "$walk" 0 "$(printf '%s\n' "$walk" | while read -r keyword _; do
+    case $keyword in
+      fix) IFS= read -r shown <&3 ;;
+      record) IFS= read -r shown <&4 ;;
+      *) continue ;;
+    esac
+    printf '%s\n' "$shown"
+  done 3<"$scratch/guidance" 4<"$scratch/records")"
+}
+
+# A result stays until a corner is loaded.
+stake="at 50.003 50.004  miss 0.005  north -0.004  east -0.003"
+check_records "record; measure 3 20; fix 50002 50003 900 12; record
+  fix 50004 50005 - 14; fix 50003 50004 - 10; record
+  fix 53000 46000 0 12; record
+  corner 50000 50000 30 2; record" "\
+stake: none
+stake: measuring 1 of 3  skipped 0  restarts 0
+stake: PASS  $stake  spread 0.002  precision 0.014  fixes 3  skipped 0  restarts 0
+stake: PASS  $stake  spread 0.002  precision 0.014  fixes 3  skipped 0  restarts 0
+stake: none"
+
+# A stake passes at the tolerance, and fails a millimetre over.
+check_records "measure 2 20; fix 50003 50004 - 25; fix 50003 50004 - 12; record
+  measure 2 20; fix 50003 50004 - 26; fix 50003 50004 - 12; record" "\
+stake: PASS  $stake  spread 0.000  precision 0.025  fixes 2  skipped 0  restarts 0
+stake: FAIL  $stake  spread 0.000  precision 0.026  fixes 2  skipped 0  restarts 0"
+
+# Fixes that are each out of tolerance can pass together, if they're within the spread limit.
+check_records "measure 2 40; fix 50020 50000 - 14; fix 49980 50000 - 14; record
+  measure 2 39; fix 50020 50000 - 14; fix 49980 50000 - 14; record" "\
+stake: PASS  at 50.000 50.000  miss 0.000  north +0.000  east +0.000  spread 0.040  \
+precision 0.014  fixes 2  skipped 0  restarts 0
+stake: measuring 1 of 2  skipped 0  restarts 1"
+
+# An earlier fix isn't averaged, and halves go away from the corner.
+check_records "fix 50000 50000 0 12
+  measure 2 5; fix 50001 49999 0 12; fix 50002 49998 0 12; record" "\
+stake: PASS  at 50.002 49.998  miss 0.003  north +0.002  east -0.002  spread 0.001  \
+precision 0.012  fixes 2  skipped 0  restarts 0"
+
+# Refused and imprecise fixes are counted, until the measurement has finished.
+check_records "measure 2 20; fix 50100 50000 0 30; fix 90000 90000 0 31; fix -1 0 0 12
+  fix 50100 50000 3601 12; fix 50102 50000 - 12; fix -1 0 0 12; record" "\
+stake: FAIL  at 50.101 50.000  miss 0.101  north +0.000  east -0.101  spread 0.002  \
+precision 0.030  fixes 2  skipped 3  restarts 0"
+
+# The pole creeps north.
+check_records "measure 3 10; fix 50000 50000 0 29; fix -1 0 0 12; fix 50000 50006 0 12
+  fix 50000 50012 0 12; record; fix 50000 50012 0 12; fix 50000 50013 0 12; record" "\
+stake: measuring 1 of 3  skipped 1  restarts 1
+stake: PASS  at 50.000 50.012  miss 0.012  north -0.012  east +0.000  spread 0.001  \
+precision 0.012  fixes 3  skipped 1  restarts 1"
+
+# A new zone leaves a measurement alone. No sign or digit is lost on the way to the screen.
+most=9223372036854775807
+check_records "zone -9 -9 9 9; corner 0 0 $most 2; measure 2 $most; fix -1 0 - $most
+  zone 100 100 200 200; fix 0 0 - 0; record" "\
+stake: FAIL  at -0.001 0.000  miss 0.001  north +0.000  east +0.001  spread 0.001  \
+precision 9223372036854775.807  fixes 2  skipped 0  restarts 0"
+
+# The mean of a million fixes is exact, right across the largest zone.
+edge=1000000000000
+{
+  printf '%s\n' "zone -$edge -$edge $edge $edge" "corner -$edge -$edge 30 2" "measure 1000000 0"
+  yes "fix $edge $edge - 0" 2>/dev/null | head -n 1000000
+  echo record
+} | "$replay" >"$scratch/shown"
+tail -n 1 "$scratch/shown" >"$scratch/record"
+echo "stake: FAIL  at 1000000000.000 1000000000.000  miss 2828427124.747  north -2000000000.000  \
+east -2000000000.000  spread 0.000  precision 0.000  fixes 1000000  skipped 0  restarts 0" |
+  diff - "$scratch/record"
+
+# A line is checked for its form, then for a corner, and then for its count and its limit.
+for numbers in "1 -1" "1000001 5"; do
+  check_stops "measure $numbers" "a measurement needs 2 to 1000000 fixes"
+done
+check_stops "measure 2 -1" "the spread limit is negative"
+for numbers in "" "2" "2 5 0" "2 5 0 0" "2 -" "2 1.5" "2 9223372036854775808"; do
+  check_stops "measure $numbers" "expected measure and two whole numbers"
+done
+for rest in "1" "1 2 3 4" "# A note." "${cr}fix 5 5 0 0"; do
+  check_stops "record $rest" "expected nothing after record"
+done
+check "measure 2" 1 "replay: line 1: expected measure and two whole numbers"
+check "record 1" 1 "replay: line 1: expected nothing after record"
+for line in "measure 2 5" "measure 1 -1" "record"; do
+  check "$zone$lf$line" 1 "replay: line 2: a corner has to come before a measurement"
+  check_bytes "$start$line" 1 "replay: line 3: $no_ending"
+  check_stops "$line@" "the line has a zero byte"
+done
+check "$start$(printf '%s\r\n' "measure 2 5" "record")" 0 \
+  "stake: measuring 0 of 2  skipped 0  restarts 0"
 
 # A walk that can't be read, or whose output is lost, is a failure.
 check_fails() {

@@ -1,6 +1,7 @@
 // Sends the built library a million random fixes, in the largest zone that it allows, and then goes
 // round the compass. Each answer is checked against the rules, and the heap is watched throughout.
 // A twin is sent the same fixes, about half of them with no heading, and has to agree.
+// Only the first of the two measures stakes, and its record is checked after every fix.
 
 #include <math.h>
 #include <stdio.h>
@@ -119,14 +120,112 @@ static void check_twin(stakeout_Stakeout *twin, stakeout_Fix fix,
   if (answer.ok.distance_mm > 0) CHECK(bare.ok.bearing_tenths.value == answer.ok.bearing_tenths);
 }
 
+enum { most_fixes_planned = 12 };
+
+// A plain measurement, which keeps its fixes. Its plan has a count of 0 until one has begun.
+typedef struct {
+  stakeout_Plan plan;
+  stakeout_Fix taken[most_fixes_planned];
+  int64_t count, skipped, restarts;
+} Model;
+
+static long passes_seen, fails_seen;
+
+static void begin_measuring(stakeout_Stakeout *stakeout, Model *model) {
+  stakeout_Plan plan;
+  plan.fix_count = between(0, 9) ? between(1, most_fixes_planned) : INT64_MAX;
+  plan.spread_limit_mm = scatter(25, 26);
+  stakeout_NothingOrBadPlan begun = stakeout_Stakeout_measure(stakeout, &plan);
+
+  bool is_bad_count = plan.fix_count < 2 || plan.fix_count > 1000000;
+  if (is_bad_count || plan.spread_limit_mm < 0) {
+    CHECK(begun.kind == stakeout_NothingOrBadPlan_failed);
+    CHECK((begun.failed == stakeout_BadPlan_fix_count_out_of_range) == is_bad_count);
+  } else {
+    CHECK(begun.kind == stakeout_NothingOrBadPlan_ok);
+    *model = (Model){.plan = plan};
+  }
+}
+
+static int64_t spread_of(const Model *model) {
+  int64_t spread = 0;
+  for (int i = 0; i < model->count; i++) {
+    for (int j = 0; j < model->count; j++) {
+      stakeout_Point one = model->taken[i].position, other = model->taken[j].position;
+      int64_t east = one.easting_mm - other.easting_mm, north = one.northing_mm - other.northing_mm;
+      if (east > spread) spread = east;
+      if (north > spread) spread = north;
+    }
+  }
+
+  return spread;
+}
+
+static void add_to_model(Model *model, stakeout_Fix fix, stakeout_Target target) {
+  if (model->count == model->plan.fix_count) return;
+  if (reason_to_refuse(fix) != no_reason || fix.precision_mm > target.tolerance_mm) {
+    model->skipped++;
+    return;
+  }
+
+  model->taken[model->count++] = fix;
+  if (spread_of(model) > model->plan.spread_limit_mm) {
+    model->taken[0] = fix;
+    model->count = 1;
+    model->restarts++;
+  }
+}
+
+static void check_stake(stakeout_Stake stake, const Model *model, stakeout_Target target) {
+  int64_t east_sum = 0, north_sum = 0, precision = 0;
+  for (int i = 0; i < model->count; i++) {
+    stakeout_Fix fix = model->taken[i];
+    east_sum += target.corner.easting_mm - fix.position.easting_mm;
+    north_sum += target.corner.northing_mm - fix.position.northing_mm;
+    if (fix.precision_mm > precision) precision = fix.precision_mm;
+  }
+
+  // llround takes a half away from 0, which is the corner here.
+  int64_t east = llround((double)east_sum / model->count);
+  int64_t north = llround((double)north_sum / model->count);
+  CHECK(stake.position.easting_mm == target.corner.easting_mm - east);
+  CHECK(stake.position.northing_mm == target.corner.northing_mm - north);
+  CHECK(is_within(east, north, stake.miss_mm) && !is_within(east, north, stake.miss_mm - 1));
+  CHECK(llround(stake.offset_m.east * 1000) == east);
+  CHECK(llround(stake.offset_m.north * 1000) == north);
+  CHECK(stake.spread_mm == spread_of(model) && stake.worst_precision_mm == precision);
+  CHECK(stake.fix_count == model->count);
+  CHECK(stake.skipped == model->skipped && stake.restarts == model->restarts);
+  CHECK(stake.passes == is_within(east, north, target.tolerance_mm - precision));
+  passes_seen += stake.passes;
+  fails_seen += !stake.passes;
+}
+
+static void check_record(stakeout_Record record, const Model *model, stakeout_Target target) {
+  if (model->plan.fix_count == 0) {
+    CHECK(record.kind == stakeout_Record_no_measurement);
+  } else if (model->count < model->plan.fix_count) {
+    CHECK(record.kind == stakeout_Record_measuring);
+    stakeout_Progress progress = record.measuring;
+    CHECK(progress.fixes_taken == model->count && progress.fix_count == model->plan.fix_count);
+    CHECK(progress.skipped == model->skipped && progress.restarts == model->restarts);
+  } else {
+    CHECK(record.kind == stakeout_Record_finished);
+    check_stake(record.finished, model, target);
+  }
+}
+
 // Returns how many of the fixes were arrivals.
 static long walk_around(stakeout_Target target) {
   stakeout_StakeoutOrBadTarget loaded = stakeout_Stakeout_load(&target);
   CHECK(loaded.kind == stakeout_StakeoutOrBadTarget_ok);
   stakeout_Stakeout twin = stakeout_Stakeout_load(&target).ok;
 
+  Model model = {0};
   long arrivals = 0, in_a_row = 0;
   for (int i = 0; i < fixes_per_corner; i++) {
+    if (between(0, 19) == 0) begin_measuring(&loaded.ok, &model);
+
     stakeout_Fix fix;
     fix.position.easting_mm = scatter(target.corner.easting_mm, 20);
     fix.position.northing_mm = scatter(target.corner.northing_mm, 20);
@@ -134,6 +233,8 @@ static long walk_around(stakeout_Target target) {
     fix.precision_mm = scatter(10, 11);
     stakeout_GuidanceOrBadFix answer = stakeout_Stakeout_guide(&loaded.ok, &fix);
     check_twin(&twin, fix, answer);
+    add_to_model(&model, fix, target);
+    check_record(stakeout_Stakeout_record(&loaded.ok), &model, target);
 
     int reason = reason_to_refuse(fix);
     CHECK((answer.kind == stakeout_GuidanceOrBadFix_ok) == (reason == no_reason));
@@ -194,7 +295,7 @@ int main(void) {
     arrivals += walk_around(target);
   }
 
-  CHECK(arrivals > 10000);
+  CHECK(arrivals > 10000 && passes_seen > 10000 && fails_seen > 10000);
   go_round_compass(target.zone);
   CHECK(heap_calls == 0);
 

@@ -2,7 +2,8 @@
 
 A library that a C field controller calls on each position fix, to guide a surveyor to a property
 corner. It gives the distance, the bearing, the turn to make, the offsets to walk, and whether the
-surveyor has arrived. It never touches the heap.
+surveyor has arrived. Once the stake is in, it measures where that stands, and whether it passes. It
+never touches the heap.
 
 ## Try it
 
@@ -87,6 +88,89 @@ A `stakeout_Stakeout` is a small struct that needs no freeing. Use only one that
 and from one thread at a time. A refused corner leaves the one that you already have as it was, so
 stop sending fixes to that, or it will lead to the previous corner.
 
+## Measure the stake
+
+Hold the pole on the stake, and begin a measurement with a count of fixes and a spread limit. The
+later fixes are taken, with or without a heading, until it holds that many. One that's refused or
+too imprecise is skipped. If one would put the spread over the limit, the pole has moved, so the
+earlier fixes are dropped. This walk averages 3 fixes, with a limit of 20 mm.
+
+```walk
+zone 0 0 100000 100000
+corner 50000 50000 30 2
+record
+measure 3 20
+fix 50002 50003 900 12
+record
+fix 50004 50005 - 14
+fix 50003 50004 - 10
+record
+```
+
+Each fix shows its usual line, and each `record` shows one of these, with lengths in metres:
+
+```records
+stake: none
+stake: measuring 1 of 3  skipped 0  restarts 0
+stake: PASS  at 50.003 50.004  miss 0.005  north -0.004  east -0.003  spread 0.002  precision 0.014  fixes 3  skipped 0  restarts 0
+```
+
+A controller calls `measure`, sends fixes as usual, and calls `record` whenever it likes.
+
+```c
+#include <stdio.h>
+#include "stakeout.h"
+
+int main(void) {
+  stakeout_Target target = {
+      .zone.south_west = {.easting_mm = 0, .northing_mm = 0},
+      .zone.north_east = {.easting_mm = 100000, .northing_mm = 100000},
+      .corner = {.easting_mm = 50000, .northing_mm = 50000},
+      .tolerance_mm = 30,
+      .fixes_needed = 2,
+  };
+  stakeout_StakeoutOrBadTarget loaded = stakeout_Stakeout_load(&target);
+  if (loaded.kind != stakeout_StakeoutOrBadTarget_ok) return 1;
+  stakeout_Stakeout stakeout = loaded.ok;
+
+  stakeout_Plan plan = {.fix_count = 3, .spread_limit_mm = 20};
+  stakeout_NothingOrBadPlan begun = stakeout_Stakeout_measure(&stakeout, &plan);
+  if (begun.kind != stakeout_NothingOrBadPlan_ok) return 1;  // begun.failed says why.
+
+  stakeout_Point positions[] = {{50002, 50003}, {50004, 50005}, {50003, 50004}};
+  for (int i = 0; i < 3; i++) {
+    stakeout_FixWithoutHeading fix = {.position = positions[i], .precision_mm = 14};
+    stakeout_Stakeout_guide_without_heading(&stakeout, &fix);  // Show its answer as usual.
+  }
+
+  // While its kind is stakeout_Record_measuring, record.measuring says how far it has got.
+  stakeout_Record record = stakeout_Stakeout_record(&stakeout);
+  if (record.kind != stakeout_Record_finished) return 1;
+
+  // Prints "PASS, miss 5 mm".
+  stakeout_Stake stake = record.finished;
+  printf("%s, miss %lld mm\n", stake.passes ? "PASS" : "FAIL", (long long)stake.miss_mm);
+}
+```
+
+| Field of the result | What it holds |
+|-|-|
+| `passes` | Whether the miss plus the worst precision is at most the tolerance |
+| `position` | The mean, to the nearest millimetre. An exact half goes away from the corner |
+| `miss_mm` | That position's distance from the corner, rounded up |
+| `offset_m.north`, `offset_m.east` | How far to move the stake, in metres |
+| `spread_mm` | The range of the fixes' eastings, or of their northings, whichever is larger |
+| `worst_precision_mm`, `fix_count` | The worst precision among the fixes averaged, and their count |
+| `skipped` | How many fixes were refused, or had a precision that alone exceeded the tolerance |
+| `restarts` | How often a fix would have put the spread over the limit, and so became the first |
+
+A result stays until you begin again or load a corner. So if the controller reloads the corner after
+an outage, it should save any result first. A refused `measure` leaves the measurement that you had,
+so don't take that one's record for the new one's.
+
+Averaging can't remove an error that all the fixes share, such as a wrong base position or a pole
+that leans. And a frozen receiver, which repeats its last fix, looks like a steady pole.
+
 ## What's proved
 
 - Arrival is never reported while distance plus stated precision exceeds the tolerance. It's
@@ -106,16 +190,25 @@ stop sending fixes to that, or it will lead to the previous corner.
 - Each offset is right to a hundredth of a millimetre.
 - Off the corner, the bearing is right to the nearest tenth of a degree. Within a hundred-millionth
   of a degree of halfway between two tenths, it may be either.
+- A stake passes exactly when its miss plus the worst precision of its fixes is at most the
+  tolerance.
+- A result is the mean of exactly as many fixes as were asked for, all sent since the measurement
+  began, and within its spread limit. The mean is exact anywhere in the zone before it's rounded.
+- Which fixes are taken, skipped or dropped, when a measurement finishes, and every field of its
+  record, are as described above. The counts of skips and restarts stop at 2^63 - 1.
+- A measurement is refused exactly when its count isn't from 2 to 1,000,000, or else its limit is
+  negative, and that changes nothing. Beginning again, or loading a corner, discards the old one.
+- Measuring changes no guidance and no arrival state.
 - No call allocates, frees or panics, whatever numbers it's given, and each always returns.
 
 ## Where the proofs stop
 
 - They're about the Stet source, and trust the compiler and the processor's floating point.
 - They take each fix at its word. A receiver that's farther off than its stated precision can still
-  cause a false arrival.
-- They hold for a `stakeout_Stakeout` that `load` returned, and that only `guide` and
-  `guide_without_heading` have changed since. One that C has zeroed or overwritten isn't covered. It
-  can refuse good fixes, report a false arrival, or abort the controller.
+  cause a false arrival or a false pass.
+- They hold for a `stakeout_Stakeout` that `load` returned, and that only the library's calls have
+  changed since. One that C has zeroed or overwritten isn't covered. It can refuse good fixes,
+  report a false arrival or a false pass, or abort the controller.
 - A bearing is judged by a table of sines and cosines, which Stet's `to_radians`, `sin` and `cos`
   work out when the library is built. The proof takes those as right, and the code's own table uses
   `to_radians` too. proofs/direction.stet has its steps.
@@ -124,11 +217,11 @@ stop sending fixes to that, or it will lead to the previous corner.
 
 - That bearings agree with `atan2`, both Stet's and C's. Those sines and cosines are checked against
   C's too, a hundred-millionth of a degree each side of all 3600 edges between bearings.
-- The built library as C sees it. test/hosts.sh makes a release, runs the first example above,
-  and checks a million random fixes, with and without headings, while it counts calls to the
-  allocator. It needs `cc` with a GNU-style linker, and GNU coreutils.
-- The C caller: the sample walk, how it shows every turn and a fix with no heading, each refusal,
-  and where it stops, including when a walk is cut off at any byte, or a read or a write fails
-  partway.
+- The built library as C sees it. test/hosts.sh makes a release, runs the two whole programs
+  above, and checks a million random fixes, with and without headings, and the record after each,
+  while it counts calls to the allocator. It needs `cc` with a GNU-style linker, and GNU coreutils.
+- The C caller: the sample walks, how it shows every turn, a fix with no heading and a record, a
+  measurement of a million fixes, each refusal, and where it stops, including when a walk is cut off
+  at any byte, or a read or a write fails partway.
 
 To check all of it, run `stet prove --thorough`, and then `stet test --thorough --scripts`.

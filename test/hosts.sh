@@ -15,13 +15,26 @@ compile() {
   cc -O2 -Wall -Wextra -Werror -iquote "$build" "$@" "$build/libstakeout.a" -pthread -lm
 }
 
+# Takes the word after a fence in README.md, and which of the blocks with that word to print.
+readme_block() {
+  awk -v fence='```'"$1" -v n="$2" \
+    '/^```$/ && inside { exit } inside; $0 == fence && ++seen == n { inside = 1 }' README.md
+}
+
 # Controllers are written like README.md's first example, so it has to go on working as it is.
-awk '/^```$/ && inside { exit } inside; /^```c$/ { inside = 1 }' README.md >"$build/example.c"
+readme_block c 1 >"$build/example.c"
 compile "$build/example.c" -o "$build/example"
 [ "$("$build/example")" = "5000 mm, turn -126.9" ]
 
+readme_block c 3 >"$build/measure.c"
+compile "$build/measure.c" -o "$build/measure"
+[ "$("$build/measure")" = "PASS, miss 5 mm" ]
+
 compile hosts/c/replay.c -o "$build/replay"
 sh hosts/c/replay_test.sh "$build/replay"
+readme_block records 1 >"$build/records"
+readme_block walk 1 | "$build/replay" >"$build/shown"
+grep ^stake: "$build/shown" | diff "$build/records" -
 
 compile hosts/c/long_walk_test.c -o "$build/long_walk_test" \
   -Wl,--wrap=malloc,--wrap=calloc,--wrap=realloc,--wrap=free

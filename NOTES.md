@@ -1,14 +1,22 @@
 # Notes
 
 ## Open questions
-None.
+1. Should a fix that's outside a narrower tolerance still count toward arrival? You asked for the
+   run to carry on, but rule 2 needs several fixes in a row within tolerance. Say that you need 2
+   fixes, get one 2 m off at a mistyped tolerance of 3000 mm, and correct that to 30. If the first
+   still counted, one good fix would be an arrival. I kept rule 2, so that fix shows `settling`, and
+   the next good one arrives. The fixes since the last one that's outside still count.
+2. Do you ever need more than 32 fixes in a row? With no heap, the library can't keep every fix of
+   a run. Above 32, narrowing the tolerance can make arrival late, as the rules below say, and it's
+   never early. Each fix added to that number would cost 16 bytes.
 
 ## Rules that must always hold
 1. I'm never told that I've arrived while my distance plus the fix's precision exceeds the tolerance.
 2. I'm told that I've arrived when several fixes in a row are within tolerance, and no sooner.
 3. The turn faces me toward the corner the short way: more than -180 degrees, and at most 180.
 4. The distance is right anywhere in the zone, with no overflow, and other coordinates are refused.
-5. A call for a fix, to begin a measurement or to read its record never allocates or frees memory.
+5. A call for a fix, to change the tolerance, to begin a measurement or to read its record never
+   allocates or frees memory.
 6. No number that the controller passes can crash it or hang it.
 7. The replay never shows guidance from a line that wasn't written to its end.
 8. Whether I've arrived never depends on whether my fixes have a heading.
@@ -17,6 +25,8 @@ None.
 11. A result is the mean of exactly as many fixes as I asked for, all sent since I began measuring,
     and within my spread limit.
 12. Measuring never changes my guidance, or whether I've arrived.
+13. Changing the tolerance never loses a measurement, or a fix that it holds.
+14. Giving the tolerance that I already have changes nothing.
 
 ## Other rules
 - The controller gives the zone's limits, and the count of fixes, which is 2 or more.
@@ -34,6 +44,14 @@ None.
 - Arrival doesn't latch: one fix that's out of tolerance ends it, and the count starts again.
 - Loading a corner, even the same one, starts the count again. The controller does that after an
   outage.
+- The loaded corner can be given a new tolerance, of 0 or more, at any time. It applies at once,
+  until it's changed again or a corner is loaded. A negative one is refused, and changes nothing.
+- A run carries on through a change of tolerance. A fix counts toward arrival while it's within
+  both the tolerance that it came under and the one in force. So a wider tolerance doesn't bring
+  back a fix that didn't count when it came, but undoing a narrower one restores the run.
+- If more than 32 fixes are needed, and a narrower tolerance leaves out a fix of the run, some later
+  ones may not count either. That takes a run in which 34 fixes were each, at one time, worse than
+  all those after them. The latest 32 always count, as do all those since the change.
 - A loaded corner that C has zeroed or overwritten isn't checked, and has no checksum.
 - A heading of 3600 is north. Headings have to be from grid north, and not magnetic or true north.
 - The controller can say that a fix has no heading, but not by a number: -1 and 3601 are out of
@@ -46,7 +64,8 @@ None.
   count is from 2 to 1,000,000, and then unless its spread limit is 0 or more.
 - Beginning again, or loading a corner, discards any measurement. A refusal of either leaves it.
 - Each later fix is taken, with or without a heading, however far it is from the corner. One that's
-  refused, or whose precision alone exceeds the tolerance, is only counted as skipped.
+  refused, or whose precision alone exceeds the tolerance in force when it comes, is only counted as
+  skipped. A change of tolerance neither drops a fix that was taken nor takes one that was skipped.
 - The spread is the larger of the ranges of the taken fixes' eastings and northings. A fix that
   would put it over the limit drops the earlier fixes, and their precisions, and becomes the first.
   That counts a restart, and the counts of skips and restarts carry on.
@@ -55,15 +74,17 @@ None.
 - Only a finished measurement has a position or a verdict. Each coordinate of its mean is to the
   nearest millimetre, and an exact half goes away from the corner. The miss and the offsets are
   from that rounded position. It passes exactly when the miss plus the worst precision is at most
-  the tolerance.
+  the tolerance in force when the record is read, even if it finished earlier.
+- In a walk, `tolerance MM` shows nothing. It's checked for its form, then for a corner before it,
+  and then for being negative.
 - In a walk, a `measure` or `record` line is checked for its form, then for a corner before it, and
-  then for its count and its limit. A line with an unknown keyword gets "expected zone, corner, fix,
-  measure or record" only if it has four whole numbers.
+  then for its count and its limit. A line with an unknown keyword gets "expected zone, corner,
+  tolerance, fix, measure or record" only if it has four whole numbers.
 - In a walk, a lone `-` in place of a fix's heading means none, and anywhere else it's unreadable.
   The replay shows `no heading` in the turn's columns, and `-` for a missing bearing.
-- The replay program shows a refused fix and goes on. It stops with exit code 1 at a refused corner
-  or measurement, a failed read or write, or a line that it can't read, such as one with a zero
-  byte. Its lines end in LF or CR LF, and a comment that goes on after a CR is refused.
+- The replay program shows a refused fix and goes on. It stops with exit code 1 at a refused corner,
+  tolerance or measurement, a failed read or write, or a line that it can't read, such as one with a
+  zero byte. Its lines end in LF or CR LF, and a comment that goes on after a CR is refused.
 - Anything after a walk's last LF, even a blank, stops the replay with "the line has no ending".
   That comes before any other fault in the line's text, but a failed read keeps its own reason. An
   empty walk succeeds.

@@ -147,6 +147,37 @@ test "a miss plus a huge precision doesn't overflow into a pass" {
   expect stakeout.stake().miss_mm == 5 and stakeout.stake().passes == passes
 }
 
+test "a finished measurement is judged by the tolerance in force, and is otherwise the same" {
+  var stakeout = measuring(2, 20)
+  for _ in 0..2 { _ = stakeout.send(50_012, 50_016, none, 14) }
+
+  stake = stakeout.stake()
+  for (tolerance_mm, passes) in [(34, true), (33, false), (0, false), (Int.max_value(), true)] {
+    stakeout.set_tolerance(tolerance_mm)
+    expect stakeout.stake() == Stake { ..stake, passes }
+  }
+}
+
+test "a wider tolerance takes later fixes, and doesn't bring back a skipped one" {
+  var stakeout = measuring(2, 20)
+  for precision_mm in [35, 12] { _ = stakeout.send(50_100, 50_000, none, precision_mm) }
+  stakeout.set_tolerance(40)
+  expect stakeout.record() == progress(1, 2, skipped: 1)
+
+  _ = stakeout.send(50_102, 50_000, none, 35)
+  expect stakeout.stake().position == point(50_101, 50_000)
+}
+
+test "a narrower tolerance skips later fixes, and keeps a held one that it would have skipped" {
+  var stakeout = measuring(2, 20)
+  _ = stakeout.send(50_000, 50_000, none, 25)
+  stakeout.set_tolerance(20)
+  for precision_mm in [21, 20] { _ = stakeout.send(50_000, 50_000, none, precision_mm) }
+
+  stake = stakeout.stake()
+  expect not stake.passes and stake.worst_precision_mm == 25 and stake.skipped == 1
+}
+
 // These are small, so that generated fixes fall on both sides of the spread limit and the
 // tolerance.
 type Stray = Int where -4 <= it <= 4

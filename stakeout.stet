@@ -10,6 +10,7 @@ import ./average { Sample, is_mean }
 import ./direction { Bearing, Offset, Turn, full_turn, is_nearest_bearing }
 import ./grid { GridPoint, Point, Zone, is_within }
 import ./measurement { BadPlan, Measurement, Plan, Record, is_record_of, is_steady }
+import ./run { Run }
 
 // A corner to stake out.
 pub data Target {
@@ -98,7 +99,10 @@ pub data GuidanceWithoutTurn {
 // A loaded corner. It owns no memory, so C can keep it anywhere and needn't free it.
 pub type Stakeout {
   target: Target,
-  // How many of the latest fixes were within tolerance. It stops counting at `fixes_needed`.
+  // The latest fixes in a row that were each within the tolerance that they came under.
+  run: Run = Run.new(),
+  // How many of the latest of those are known to be within the tolerance in force. It stops
+  // counting at `fixes_needed`.
   streak: Int = 0,
   measurement: Measurement? = none,
   // Every fix since the corner was loaded, even the refused ones. Only proofs have this.
@@ -138,6 +142,27 @@ fn target_problem(target: Target) -> BadTarget? {
   if target.tolerance_mm < 0 { return :negative_tolerance }
   if target.fixes_needed < 2 { return :too_few_fixes }
   none
+}
+
+// Gives the loaded corner a new tolerance, and keeps any measurement. The run of fixes carries on,
+// but one that's outside the tolerance in force doesn't count toward arrival, nor do those before
+// it. A refusal changes nothing.
+export fn Stakeout.set_tolerance(edit self, tolerance_mm: Int) fails BadTarget {
+  claim never allocates
+  claim never frees
+  claim terminates
+
+  if tolerance_mm < 0 { fail :negative_tolerance }
+
+  // A long run may know of fewer good fixes than the streak has counted.
+  known = min(@run.count_within(tolerance_mm), @target.fixes_needed)
+  if tolerance_mm < @target.tolerance_mm {
+    @streak = known
+  } else if tolerance_mm > @target.tolerance_mm {
+    @streak = max(@streak, known)
+  }
+
+  @target.tolerance_mm = tolerance_mm
 }
 
 // Call this once for each fix that has a heading. One that's refused breaks a run of fixes within
@@ -323,15 +348,18 @@ fn Stakeout.follow(edit self, fix: AnyFix) -> GuidanceWithoutTurn {
   if edit @measurement is some(current) { current.add(sample_of(fix, @target)) }
 
   if fix_problem(fix, @target.zone) is some(problem) {
+    @run.clear()
     @streak = 0
     fail problem
   }
 
   distance_mm = grid.distance_mm(fix.position, @target.corner)
   if distance_mm > @target.tolerance_mm - fix.precision_mm {
+    @run.clear()
     @streak = 0
-  } else if @streak < @target.fixes_needed {
-    @streak += 1
+  } else {
+    @run.add(reach_mm: distance_mm + fix.precision_mm)
+    if @streak < @target.fixes_needed { @streak += 1 }
   }
 
   offset_m = direction.offset_m(fix.position, @target.corner)

@@ -210,3 +210,88 @@ test "arrival agrees with a plain model" (
   expect arrivals(walk, fixes_needed) == expected.join(" ")
   expect arrivals(walk, fixes_needed, without_heading) == expected.join(" ")
 }
+
+// Sends fixes on the corner, so that each one's precision is all that counts against the tolerance.
+// Returns what they get, as words.
+fn Stakeout.stand(edit self, precisions: [Int]) -> Text {
+  var words = List<Text>()
+  for precision_mm in precisions {
+    words.push(@guide(fix_at(0, 0, precision_mm: precision_mm)).arrival.name catch _ { "refused" })
+  }
+
+  words.join(" ")
+}
+
+test "a run carries on under a tolerance that its fixes are within, which applies at once" {
+  var stakeout = Stakeout.load(target)
+  expect stakeout.stand([17, 12]) == "settling settling"
+
+  tolerance_mm = each(17, 30, 50, Int.max_value() - 1)
+  stakeout.set_tolerance(tolerance_mm)
+  expect stakeout.stand([tolerance_mm, tolerance_mm + 1]) == "arrived seeking"
+}
+
+test "fixes that only a mistyped tolerance let in don't make an arrival" {
+  var stakeout = Stakeout.load(Target { ..target, tolerance_mm: 3000 })
+  for _ in 0..each(1..=4) { _ = stakeout.guide(fix_at(2000, 0)) }
+  stakeout.set_tolerance(30)
+  expect stakeout.stand([12, 12, 12]) == "settling settling arrived"
+}
+
+test "a narrower tolerance keeps the fixes since the last one that's outside it" {
+  var stakeout = Stakeout.load(target)
+  _ = stakeout.stand([12, 12, 21, 20])
+  stakeout.set_tolerance(20)
+  expect stakeout.stand([12, 12]) == "settling arrived"
+}
+
+test "a fix a fraction of a millimetre outside a narrower tolerance doesn't count" {
+  var stakeout = Stakeout.load(Target { ..target, fixes_needed: 2 })
+  _ = stakeout.guide(fix_at(10, 1, precision_mm: 10))
+  (tolerance_mm, word) = each((20, "settling"), (21, "arrived"))
+  stakeout.set_tolerance(tolerance_mm)
+  expect stakeout.stand([0]) == word
+}
+
+test "undoing a narrower tolerance restores the run" {
+  var stakeout = Stakeout.load(target)
+  _ = stakeout.stand([25, 25])
+  stakeout.set_tolerance(3)
+  stakeout.set_tolerance(30)
+  expect stakeout.stand([25]) == "arrived"
+}
+
+test "a wider tolerance doesn't bring back a fix that didn't count, or those before it" {
+  var stakeout = Stakeout.load(target)
+  _ = stakeout.stand([12, 12, each(31, -1), 12])
+  stakeout.set_tolerance(50)
+  expect stakeout.stand([12, 12]) == "settling arrived"
+}
+
+test "a negative tolerance is refused, and neither it nor the same one changes anything" {
+  var stakeout = Stakeout.load(target)
+  stakeout.measure(Plan { fix_count: 3, spread_limit_mm: 20 })
+  _ = stakeout.stand([25, 12])
+
+  record = stakeout.record()
+  expect stakeout.set_tolerance(each(-1, Int.min_value())) fails :negative_tolerance
+  if each(false, true) { stakeout.set_tolerance(30) }
+  expect stakeout.record() == record
+  expect stakeout.stand([30, 31]) == "arrived seeking"
+}
+
+test "a run too long to keep loses nothing to a tolerance that all of it is within" {
+  var stakeout = Stakeout.load(Target { ..target, tolerance_mm: 3000, fixes_needed: 100 })
+  _ = stakeout.stand(List.filled_by(98, i => 200 - i))
+  stakeout.set_tolerance(200)
+  expect stakeout.stand([0, 0]) == "settling arrived"
+}
+
+test "after a run too long to keep, the fixes since a narrower tolerance all count" {
+  var stakeout = Stakeout.load(Target { ..target, tolerance_mm: 3000, fixes_needed: 100 })
+  _ = stakeout.stand([2000])
+  stakeout.set_tolerance(200)
+  _ = stakeout.stand(List.filled_by(98, i => 200 - i))
+  stakeout.set_tolerance(each(200, 201))
+  expect stakeout.stand([0, 0]) == "settling arrived"
+}

@@ -184,8 +184,9 @@ type Stray = Int where -4 <= it <= 4
 type Precision = Int where -1 <= it <= 7
 type FixCount = Int where 1 <= it <= 5
 type SpreadLimit = Int where -1 <= it <= 8
+type Tolerance = Int where 0 <= it <= 9
 data Reading { east: Stray, north: Stray, precision: Precision, has_heading: Bool }
-type Step = fixes(List<Reading>) | measure(FixCount, SpreadLimit) | load
+type Step = fixes(List<Reading>) | measure(FixCount, SpreadLimit) | tolerance(Tolerance) | load
 
 // The zone ends 3 mm east of the corner.
 const tight = Target {
@@ -206,11 +207,12 @@ fn mean_of(strays: [Int]) -> Int {
 }
 
 // A plain model, which works the record out afresh from every fix since the measurement began.
-fn expected_record(plan: Plan, sent: [Reading]) -> Record {
+// Each has the tolerance that it came under.
+fn expected_record(plan: Plan, sent: [(Reading, Int)], tolerance_mm: Int) -> Record {
   var taken = List<Reading>(), skipped = 0, restarts = 0
-  for reading in sent {
+  for (reading, tolerance_then_mm) in sent {
     if taken.size == plan.fix_count { break }
-    if reading.east > 3 or reading.precision < 0 or reading.precision > 6 {
+    if reading.east > 3 or reading.precision < 0 or reading.precision > tolerance_then_mm {
       skipped += 1
     } else if spread_of(taken + [reading]) > plan.spread_limit_mm {
       taken = [reading]
@@ -230,7 +232,7 @@ fn expected_record(plan: Plan, sent: [Reading]) -> Record {
   while miss_mm * miss_mm < east * east + north * north { miss_mm += 1 }
   worst_precision_mm = taken.map(fix => fix.precision).max() else panic("there are no fixes")
   :finished(Stake {
-    passes: miss_mm + worst_precision_mm <= 6,
+    passes: miss_mm + worst_precision_mm <= tolerance_mm,
     position: point(50_000 + east, 50_000 + north),
     miss_mm,
     offset_m: Offset { east: F64(-east) / 1000.0, north: F64(-north) / 1000.0 },
@@ -246,13 +248,19 @@ test "the record agrees with a plain model, and arrival with a twin that never m
   steps: List<Step>,
 ) {
   var stakeout = Stakeout.load(tight), twin = Stakeout.load(tight)
-  var plan: Plan? = none, sent = List<Reading>()
+  var plan: Plan? = none, sent = List<(Reading, Int)>(), tolerance_mm = 6
   for step in steps {
     match step {
       :load => {
         stakeout = Stakeout.load(tight)
         twin = Stakeout.load(tight)
         plan = none
+        tolerance_mm = 6
+      }
+      :tolerance(next) => {
+        stakeout.set_tolerance(next)
+        twin.set_tolerance(next)
+        tolerance_mm = next
       }
       :measure(fix_count, spread_limit_mm) => {
         next = Plan { fix_count, spread_limit_mm }
@@ -269,12 +277,12 @@ test "the record agrees with a plain model, and arrival with a twin that never m
         heading: Int? = if reading.has_heading { 900 } else { none }
         expect stakeout.send(easting, northing, heading, reading.precision)
           == twin.send(easting, northing, heading, reading.precision)
-        sent.push(reading)
+        sent.push((reading, tolerance_mm))
       }
     }
 
     if plan is some(current) {
-      expect stakeout.record() == expected_record(current, sent)
+      expect stakeout.record() == expected_record(current, sent, tolerance_mm)
     } else {
       expect stakeout.record() == :no_measurement
     }

@@ -295,3 +295,39 @@ test "after a run too long to keep, the fixes since a narrower tolerance all cou
   stakeout.set_tolerance(each(200, 201))
   expect stakeout.stand([0, 0]) == "settling arrived"
 }
+
+type Tolerance = Int where -1 <= it <= 24
+type Step = fixes(List<Precision>) | tolerance(Tolerance)
+
+test "through changes of tolerance, arrival agrees with a model that keeps every fix" (
+  steps: List<Step>,
+  fixes_needed: FixesNeeded,
+) {
+  var stakeout = Stakeout.load(Target { ..target, fixes_needed }), tolerance_mm = 30
+
+  // Each fix's precision, and whether it counted when it came.
+  var sent = List<(Int, Bool)>()
+  for step in steps {
+    match step {
+      :tolerance(next) if next < 0 => expect stakeout.set_tolerance(next) fails :negative_tolerance
+      :tolerance(next) => {
+        stakeout.set_tolerance(next)
+        tolerance_mm = next
+      }
+      :fixes(precisions) => for precision in precisions {
+        sent.push((precision, 0 <= precision <= tolerance_mm))
+        good_count = sent.last_items(fixes_needed).count(fix => fix.1 and fix.0 <= tolerance_mm)
+        expect stakeout.stand([precision])
+          == if precision < 0 {
+            "refused"
+          } else if good_count == fixes_needed {
+            "arrived"
+          } else if precision <= tolerance_mm {
+            "settling"
+          } else {
+            "seeking"
+          }
+      }
+    }
+  }
+}

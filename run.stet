@@ -90,6 +90,7 @@ pub fn Run.count_within(self, tolerance_mm: Int) -> Int {
 // How many of the last reaches, in a row, are within a tolerance.
 pub spec fn true_count(reaches: [Int], tolerance_mm: Int) -> Int {
   claim 0 <= result <= reaches.size
+  claim result == reaches.size or reaches[reaches.size - 1 - result] > tolerance_mm
 
   last = reaches.last() else return 0
   if last > tolerance_mm { 0 } else { true_count(reaches[..reaches.size - 1], tolerance_mm) + 1 }

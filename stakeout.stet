@@ -6,11 +6,13 @@
 
 must not panic
 
+part proofs/stakeout
+
 import ./average { Sample, is_mean }
 import ./direction { Bearing, Offset, Turn, full_turn, is_nearest_bearing }
 import ./grid { GridPoint, Point, Zone, is_within }
 import ./measurement { BadPlan, Measurement, Plan, Record, is_record_of, is_steady }
-import ./run { Run }
+import ./run { Run, true_count }
 
 // A corner to stake out.
 pub data Target {
@@ -63,6 +65,9 @@ fn FixWithoutHeading.as_any(self) -> AnyFix {
   AnyFix { position: @position, heading_tenths: none, precision_mm: @precision_mm }
 }
 
+// A fix, and the tolerance that it came under.
+data SentFix { fix: AnyFix, tolerance_mm: Int }
+
 // If several of these apply, the first is given.
 pub type BadFix = outside_zone | heading_out_of_range | negative_precision
 
@@ -106,11 +111,12 @@ pub type Stakeout {
   streak: Int = 0,
   measurement: Measurement? = none,
   // Every fix since the corner was loaded, even the refused ones. Only proofs have this.
-  fixes: ProofOnly<List<AnyFix>> = proof_only([]),
+  fixes: ProofOnly<List<SentFix>> = proof_only([]),
 }
   claim is_loadable(@target)
   claim 0 <= @streak <= @target.fixes_needed and ends_with_good_fixes(@fixes, @streak, @target)
-  claim @streak == @target.fixes_needed or not ends_with_good_fixes(@fixes, @streak + 1, @target)
+  claim is_streak_of(@streak, @run.reaches, @target)
+  claim is_run_of(@run.reaches, @fixes, @target)
 
 // Call this again to change corners, or to start counting fixes afresh. It has no measurement yet.
 export fn Stakeout.load(target: Target) -> Stakeout fails BadTarget {
@@ -151,6 +157,20 @@ export fn Stakeout.set_tolerance(edit self, tolerance_mm: Int) fails BadTarget {
   claim never allocates
   claim never frees
   claim terminates
+  claim if tolerance_mm < 0 {
+    fails :negative_tolerance
+  } else {
+    succeeds and @target == (old @target).with_tolerance(tolerance_mm)
+  }
+
+  // No measurement is lost, nor any fix that it holds, and the fixes that were sent still stand.
+  claim identical(@measurement, old @measurement) and @fixes == old @fixes
+
+  // A refusal changes nothing, and nor does the tolerance that's already in force.
+  claim if fails or tolerance_mm == (old @target).tolerance_mm { identical(self, old self) }
+
+  // A wider tolerance never sets a walker back.
+  claim if tolerance_mm > (old @target).tolerance_mm { @streak >= old @streak }
 
   if tolerance_mm < 0 { fail :negative_tolerance }
 
@@ -172,7 +192,7 @@ export fn Stakeout.guide(edit self, fix: Fix) -> Guidance fails BadFix {
   claim never frees
   claim terminates
   claim succeeds == is_usable(fix.as_any(), @target.zone)
-  claim @target == old @target and @fixes == old @fixes + [fix.as_any()]
+  claim @target == old @target and @fixes == old @fixes + [fix.as_any().sent_to(@target)]
   claim was_sent(fix.as_any(), old @measurement, @measurement, @target)
 
   // A refusal gives the first reason that applies.
@@ -189,9 +209,21 @@ export fn Stakeout.guide(edit self, fix: Fix) -> Guidance fails BadFix {
     result.distance_mm + fix.precision_mm <= @target.tolerance_mm
   }
 
-  // It's reported exactly when enough fixes in a row have been within tolerance.
-  claim if succeeds {
-    (result.arrival is :arrived) == ends_with_good_fixes(@fixes, @target.fixes_needed, @target)
+  // It's never reported until enough fixes in a row are within the tolerance in force.
+  claim if succeeds and result.arrival is :arrived {
+    ends_with_good_fixes(@fixes, @target.fixes_needed, @target)
+  }
+
+  // It can only be late if over 32 fixes are needed, and a narrower tolerance cuts into the run.
+  claim if succeeds and ends_with_good_fixes(@fixes, @target.fixes_needed, @target) {
+    result.arrival is :arrived
+      or (@target.fixes_needed > 32 and leaves_out_fix_of_run(@fixes, @target))
+  }
+
+  // Even then each good fix counts, so it's no later than if the corner had been loaded again.
+  claim if succeeds and is_good(fix.as_any(), @target) {
+    @streak == min(old @streak + 1, @target.fixes_needed)
+      and (result.arrival is :arrived) == (@streak == @target.fixes_needed)
   }
 
   claim if succeeds {
@@ -257,7 +289,7 @@ export fn Stakeout.guide_without_heading(edit self, fix: FixWithoutHeading) -> G
   claim never allocates
   claim never frees
   claim terminates
-  claim @target == old @target and @fixes == old @fixes + [fix.as_any()]
+  claim @target == old @target and @fixes == old @fixes + [fix.as_any().sent_to(@target)]
   claim was_sent(fix.as_any(), old @measurement, @measurement, @target)
 
   // It's refused for its position, and then for its precision, and for nothing else.
@@ -274,9 +306,21 @@ export fn Stakeout.guide_without_heading(edit self, fix: FixWithoutHeading) -> G
     is_within(fix.position, @target.corner, @target.tolerance_mm - fix.precision_mm)
   }
 
-  // It's reported exactly when enough fixes in a row have been within tolerance.
-  claim if succeeds {
-    (result.arrival is :arrived) == ends_with_good_fixes(@fixes, @target.fixes_needed, @target)
+  // It's never reported until enough fixes in a row are within the tolerance in force.
+  claim if succeeds and result.arrival is :arrived {
+    ends_with_good_fixes(@fixes, @target.fixes_needed, @target)
+  }
+
+  // It can only be late if over 32 fixes are needed, and a narrower tolerance cuts into the run.
+  claim if succeeds and ends_with_good_fixes(@fixes, @target.fixes_needed, @target) {
+    result.arrival is :arrived
+      or (@target.fixes_needed > 32 and leaves_out_fix_of_run(@fixes, @target))
+  }
+
+  // Even then each good fix counts, so it's no later than if the corner had been loaded again.
+  claim if succeeds and is_good(fix.as_any(), @target) {
+    @streak == min(old @streak + 1, @target.fixes_needed)
+      and (result.arrival is :arrived) == (@streak == @target.fixes_needed)
   }
 
   // There's a bearing everywhere but exactly on the corner.
@@ -293,7 +337,7 @@ export fn Stakeout.measure(edit self, plan: Plan) fails BadPlan {
   claim never allocates
   claim never frees
   claim terminates
-  claim @target == old @target and @streak == old @streak and @fixes == old @fixes
+  claim has_got_as_far(self, old self) and @fixes == old @fixes
   claim if fails { identical(self, old self) }
 
   // A refusal gives the first reason that applies.
@@ -344,7 +388,7 @@ export fn Stakeout.record(self) -> Record {
 // Counts a fix toward arrival and any measurement, and works out all that doesn't depend on which
 // way the walker faces.
 fn Stakeout.follow(edit self, fix: AnyFix) -> GuidanceWithoutTurn {
-  @fixes = proof_only(@fixes + [fix])
+  @fixes = proof_only(@fixes + [fix.sent_to(@target)])
   if edit @measurement is some(current) { current.add(sample_of(fix, @target)) }
 
   if fix_problem(fix, @target.zone) is some(problem) {
@@ -358,6 +402,9 @@ fn Stakeout.follow(edit self, fix: AnyFix) -> GuidanceWithoutTurn {
     @run.clear()
     @streak = 0
   } else {
+    proof run_grows(@run.reaches, old @fixes, fix, distance_mm, @target)
+    prove still_counts(fix.sent_to(@target), @target)
+    prove ends_with_good_fixes(@fixes, @streak + 1, @target)
     @run.add(reach_mm: distance_mm + fix.precision_mm)
     if @streak < @target.fixes_needed { @streak += 1 }
   }
@@ -398,10 +445,10 @@ fn arrival(streak: Int, fixes_needed: Int) -> Arrival {
 // The next fix has a heading in one and none in the other. Both get the same answer, apart from the
 // turn, and have again got equally far.
 pub fn heading_changes_only_the_turn(edit one: Stakeout, edit other: Stakeout, fix: Fix) -> Bool {
-  proved require one.target == other.target and one.streak == other.streak
+  proved require has_got_as_far(one, other)
   proved require 0 <= fix.heading_tenths <= 3600
   claim result
-  claim one.target == other.target and one.streak == other.streak
+  claim has_got_as_far(one, other)
 
   bare_fix = FixWithoutHeading { position: fix.position, precision_mm: fix.precision_mm }
   full = one.guide(fix) catch reason {
@@ -425,9 +472,9 @@ pub fn measuring_changes_no_guidance(
   fix: Fix,
   has_heading: Bool,
 ) -> Bool {
-  proved require one.target == other.target and one.streak == other.streak
+  proved require has_got_as_far(one, other)
   claim result
-  claim one.target == other.target and one.streak == other.streak
+  claim has_got_as_far(one, other)
 
   if has_heading {
     full = one.guide(fix) catch reason {
@@ -445,6 +492,16 @@ pub fn measuring_changes_no_guidance(
   }
 
   (other.guide_without_heading(bare_fix) == bare) catch _ { false }
+}
+
+// And so is this. Two walks have got equally far, and still have after the same new tolerance. So
+// the two proofs above hold through any changes.
+pub fn tolerance_keeps_walks_level(edit one: Stakeout, edit other: Stakeout, tolerance_mm: Int) {
+  proved require has_got_as_far(one, other) and tolerance_mm >= 0
+  claim succeeds and has_got_as_far(one, other)
+
+  one.set_tolerance(tolerance_mm)
+  other.set_tolerance(tolerance_mm)
 }
 
 // The claims' terms follow. They don't use the code's tests or constants, since a slip in one of
@@ -481,9 +538,55 @@ spec fn is_good(fix: AnyFix, target: Target) -> Bool {
     and is_within(fix.position, target.corner, target.tolerance_mm - fix.precision_mm)
 }
 
-spec fn ends_with_good_fixes(fixes: [AnyFix], count: Int, target: Target) -> Bool {
+spec fn Target.with_tolerance(self, tolerance_mm: Int) -> Target { Target { ..self, tolerance_mm } }
+
+spec fn AnyFix.sent_to(self, target: Target) -> SentFix {
+  SentFix { fix: self, tolerance_mm: target.tolerance_mm }
+}
+
+// A fix has to be good by the tolerance in force, and to have been good when it came.
+spec fn still_counts(sent: SentFix, target: Target) -> Bool {
+  is_good(sent.fix, target) and is_good(sent.fix, target.with_tolerance(sent.tolerance_mm))
+}
+
+spec fn ends_with_good_fixes(fixes: [SentFix], count: Int, target: Target) -> Bool {
   0 <= count <= fixes.size
-    and every i in fixes.size - count..fixes.size { is_good(fixes[i], target) }
+    and every i in fixes.size - count..fixes.size { still_counts(fixes[i], target) }
+}
+
+spec fn good_count(fixes: [SentFix], target: Target) -> Int {
+  claim ends_with_good_fixes(fixes, result, target)
+  claim result == fixes.size or not still_counts(fixes[fixes.size - 1 - result], target)
+
+  last = fixes.last() else return 0
+  if still_counts(last, target) { good_count(fixes[..fixes.size - 1], target) + 1 } else { 0 }
+}
+
+// Whether a fix of the current run is outside the tolerance in force.
+spec fn leaves_out_fix_of_run(fixes: [SentFix], target: Target) -> Bool {
+  // That can't happen until the tolerance has been narrowed.
+  claim if result {
+    any sent in fixes { sent.tolerance_mm > target.tolerance_mm }
+  }
+
+  good_count(fixes, target) < good_count(fixes, target.with_tolerance(Int.max_value()))
+}
+
+// Whether these are the reaches of the run that the fixes end with, whatever tolerance judges it.
+spec fn is_run_of(reaches: [Int], fixes: [SentFix], target: Target) -> Bool {
+  every tolerance_mm: Int {
+    true_count(reaches, tolerance_mm) == good_count(fixes, target.with_tolerance(tolerance_mm))
+  }
+}
+
+// A streak can only be short if it's at least 32, and a fix of the run is outside the tolerance.
+spec fn is_streak_of(streak: Int, reaches: [Int], target: Target) -> Bool {
+  count = true_count(reaches, target.tolerance_mm)
+  streak == min(count, target.fixes_needed) or 32 <= streak <= count < reaches.size
+}
+
+spec fn has_got_as_far(one: Stakeout, other: Stakeout) -> Bool {
+  one.target == other.target and one.streak == other.streak and identical(one.run, other.run)
 }
 
 // Whether a measurement, if there is one, was sent just this fix, and was told to skip it exactly

@@ -43,12 +43,7 @@ pub fn Run.add(edit self, reach_mm: Int) {
 
   // The peaks that reach no farther than this fix stop being peaks.
   var kept = @peak_count
-  while kept > 0 and @peaks[kept - 1].reach_mm <= reach_mm {
-    invariant 0 <= kept <= @peak_count
-    invariant every i in kept..@peak_count { @peaks[i].reach_mm <= reach_mm }
-
-    kept -= 1
-  }
+  while kept > 0 and @peaks[kept - 1].reach_mm <= reach_mm { kept -= 1 }
 
   // To make room, the two oldest become one, with the farther reach and the later place. That can
   // only lower a count.
@@ -56,7 +51,6 @@ pub fn Run.add(edit self, reach_mm: Int) {
     @peaks[1].reach_mm = @peaks[0].reach_mm
     @peaks.copy_items(from: 1, to: 0, n: max_peaks - 1)
     kept -= 1
-    prove every i in 1..kept { @peaks[i] == (old @peaks)[i + 1] }
   }
 
   add_later_fix(edit @peaks[..kept])

@@ -3,14 +3,15 @@
 //
 //   zone MIN_EASTING MIN_NORTHING MAX_EASTING MAX_NORTHING
 //   corner EASTING NORTHING TOLERANCE FIXES_NEEDED
+//   tolerance TOLERANCE
 //   fix EASTING NORTHING HEADING PRECISION
 //   measure COUNT SPREAD_LIMIT
 //   record
 //
 // Headings are in tenths of a degree, and lengths are in millimetres. A fix that has no heading has
 // a lone - in its place. A zone applies to the corners that come after it. Every line has to end in
-// LF or CR LF, even the last. `measure` begins to measure the stake, and `record` prints a line
-// with that measurement's progress or result.
+// LF or CR LF, even the last. `tolerance` changes the loaded corner's tolerance. `measure` begins
+// to measure the stake, and `record` prints a line with that measurement's progress or result.
 
 #define _POSIX_C_SOURCE 200809L
 
@@ -147,7 +148,17 @@ static bool read_numbers(int count, int64_t numbers[], bool *lacks_heading) {
 
 static const char no_corner_to_measure[] = "a corner has to come before a measurement";
 
-// These two take the rest of the line that strtok is on, and return what's wrong with it, or NULL.
+// These take the rest of the line that strtok is on, and return what's wrong with it, or NULL.
+static const char *replay_tolerance(Controller *controller) {
+  int64_t tolerance_mm;
+  if (!read_numbers(1, &tolerance_mm, NULL)) return "expected tolerance and a whole number";
+  if (!controller->has_corner) return "a corner has to come before a tolerance";
+
+  stakeout_NothingOrBadTarget set =
+      stakeout_Stakeout_set_tolerance(&controller->stakeout, tolerance_mm);
+  return set.kind == stakeout_NothingOrBadTarget_ok ? NULL : target_problems[set.failed];
+}
+
 static const char *replay_measure(Controller *controller) {
   int64_t numbers[2];
   if (!read_numbers(2, numbers, NULL)) return "expected measure and two whole numbers";
@@ -185,6 +196,7 @@ static const char *replay_line(Controller *controller, char *line, size_t length
 
   const char *keyword = strtok(line, blanks);
   if (!keyword) return NULL;
+  if (strcmp(keyword, "tolerance") == 0) return replay_tolerance(controller);
   if (strcmp(keyword, "measure") == 0) return replay_measure(controller);
   if (strcmp(keyword, "record") == 0) return replay_record(controller);
 
@@ -231,7 +243,7 @@ static const char *replay_line(Controller *controller, char *line, size_t length
     return NULL;
   }
 
-  return "expected zone, corner, fix, measure or record";
+  return "expected zone, corner, tolerance, fix, measure or record";
 }
 
 int main(void) {

@@ -138,7 +138,7 @@ check_corner "$zone" "corner 5 5 30 1" "arrival needs at least 2 fixes"
 check "corner 5 5 30 3" 1 "replay: line 1: a zone has to come before a corner"
 check "fix 5 5 0 0" 1 "replay: line 1: a corner has to come before a fix"
 check "fix 5 5 - 0" 1 "replay: line 1: a corner has to come before a fix"
-check "stake 5 5 0 0" 1 "replay: line 1: expected zone, corner, fix, measure or record"
+check "stake 5 5 0 0" 1 "replay: line 1: expected zone, corner, tolerance, fix, measure or record"
 for numbers in "0 0 1" "0 0 1 1 1" "0 0 1 1.5" "0 0 1 9223372036854775808"; do
   check "zone $numbers" 1 "replay: line 1: expected a keyword and four whole numbers"
 done
@@ -325,6 +325,70 @@ for line in "measure 2 5" "measure 1 -1" "record"; do
 done
 check "$start$(printf '%s\r\n' "measure 2 5" "record")" 0 \
   "stake: measuring 0 of 2  skipped 0  restarts 0"
+
+# Takes a walk's lines, as check_records does, and the last word of each line that its fixes show.
+check_arrivals() {
+  { printf '%s' "$start"; printf '%s\n' "$1" | tr ';' '\n'; } | "$replay" >"$scratch/shown"
+  awk '!/^stake:/ { print $NF }' "$scratch/shown" | paste -s -d ' ' >"$scratch/words"
+  printf '%s\n' "$2" | diff - "$scratch/words" || { printf 'In this walk:\n%s\n' "$1"; exit 1; }
+}
+
+# A new tolerance shows nothing and applies at once, and the run carries on.
+check_arrivals "fix 50003 50004 - 12; tolerance 50; fix 50018 50024 - 20; tolerance 50
+  fix 50018 50024 900 20; fix 50018 50024 - 21" "settling ARRIVED ARRIVED seeking"
+check_arrivals "fix 50003 50004 0 12; tolerance 20; fix 50003 50004 - 15; fix 50003 50004 - 16" \
+  "settling ARRIVED seeking"
+
+# But a fix that's outside the new tolerance doesn't count toward arrival.
+check_arrivals "corner 50000 50000 3000 2; fix 52000 50000 - 12; tolerance 30
+  fix 50003 50004 - 12; fix 50003 50004 - 12" "settling settling ARRIVED"
+
+# It may be 0 or the largest number, and lasts until a corner is loaded.
+check_arrivals "tolerance 0; fix 50000 50000 - 0; fix 50000 50000 - 0; tolerance $most
+  fix 0 0 - 1000; corner 50000 50000 30 2; fix 0 0 - 1000" "settling ARRIVED ARRIVED seeking"
+
+# A record's verdict is by the tolerance in force when it's read.
+lines="measure 2 20; fix 50012 50016 - 14; fix 50012 50016 - 14; record
+  tolerance 34; record; tolerance 33; record"
+stake="at 50.012 50.016  miss 0.020  north -0.016  east -0.012  spread 0.000"
+check_arrivals "$lines" "seeking seeking"
+check_records "$lines" "\
+stake: FAIL  $stake  precision 0.014  fixes 2  skipped 0  restarts 0
+stake: PASS  $stake  precision 0.014  fixes 2  skipped 0  restarts 0
+stake: FAIL  $stake  precision 0.014  fixes 2  skipped 0  restarts 0"
+
+# A measurement keeps its fixes and its counts, and takes or skips later ones by the new tolerance.
+lines="measure 2 20; fix 50100 50000 - 35; fix 50100 50000 - 12; tolerance 40; record
+  fix 50102 50000 - 35; record"
+check_arrivals "$lines" "seeking seeking seeking"
+check_records "$lines" "\
+stake: measuring 1 of 2  skipped 1  restarts 0
+stake: FAIL  at 50.101 50.000  miss 0.101  north +0.000  east -0.101  spread 0.002  \
+precision 0.035  fixes 2  skipped 1  restarts 0"
+
+lines="measure 2 20; fix 50012 50016 - 25; tolerance 20; fix 50012 50016 - 21
+  fix 50012 50016 - 20; record"
+check_arrivals "$lines" "seeking seeking seeking"
+check_records "$lines" "stake: FAIL  $stake  precision 0.025  fixes 2  skipped 1  restarts 0"
+
+# A run of a million fixes, each better than the last, carries on under a tolerance that they meet.
+{
+  printf '%s\n' "$zone" "corner 5 5 $most 1000000"
+  seq -f "fix 5 5 - %.0f" 999999 -1 2
+  printf '%s\n' "tolerance 999999" "fix 5 5 - 1" "fix 5 5 - 0"
+} | "$replay" >"$scratch/shown"
+[ "$(tail -n 2 "$scratch/shown" | awk '{ print $NF }' | paste -s -d ' ')" = "settling ARRIVED" ]
+
+# A tolerance's line is checked for its form, then for a corner, and then for its sign.
+check_stops "tolerance -1" "the tolerance is negative"
+for rest in "" " 2.5" " 20 2" " -1 2" " 1 2 3 4" " -" " 9223372036854775808"; do
+  check_stops "tolerance$rest" "expected tolerance and a whole number"
+done
+check "tolerance" 1 "replay: line 1: expected tolerance and a whole number"
+check "tolerance -1" 1 "replay: line 1: a corner has to come before a tolerance"
+check "$zone${lf}tolerance 20" 1 "replay: line 2: a corner has to come before a tolerance"
+check_bytes "${start}tolerance 2" 1 "replay: line 3: $no_ending"
+check_stops "tolerance 2@0" "the line has a zero byte"
 
 # A walk that can't be read, or whose output is lost, is a failure.
 check_fails() {

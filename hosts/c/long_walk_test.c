@@ -1,11 +1,13 @@
 // Sends the built library a million random fixes, in the largest zone that it allows, and then goes
 // round the compass. Each answer is checked against the rules, and the heap is watched throughout.
 // A twin is sent the same fixes, about half of them with no heading, and has to agree.
-// Only the first of the two measures stakes, and its record is checked after every fix.
+// Only the first of the two measures stakes, and its record is checked after every fix. Now and
+// then, both are given a new tolerance.
 
 #include <math.h>
 #include <stdio.h>
 #include <stdlib.h>
+#include <string.h>
 
 #include "stakeout.h"
 
@@ -215,6 +217,32 @@ static void check_record(stakeout_Record record, const Model *model, stakeout_Ta
   }
 }
 
+// Returns the tolerance that's in force afterward.
+static int64_t change_tolerance(stakeout_Stakeout *stakeout, int64_t current, int64_t next) {
+  stakeout_Stakeout before = *stakeout;
+  stakeout_NothingOrBadTarget set = stakeout_Stakeout_set_tolerance(stakeout, next);
+  CHECK((set.kind == stakeout_NothingOrBadTarget_ok) == (next >= 0));
+  if (next < 0) CHECK(set.failed == stakeout_BadTarget_negative_tolerance);
+  if (next < 0 || next == current) CHECK(memcmp(stakeout, &before, sizeof before) == 0);
+  return next < 0 ? current : next;
+}
+
+static bool is_good(stakeout_Fix fix, stakeout_Target target) {
+  return is_within(target.corner.easting_mm - fix.position.easting_mm,
+                   target.corner.northing_mm - fix.position.northing_mm,
+                   target.tolerance_mm - fix.precision_mm);
+}
+
+// Takes the latest fixes in a row that were good when they came.
+static bool has_arrived(const stakeout_Fix run[], long count, stakeout_Target target) {
+  if (count < target.fixes_needed) return false;
+  for (long i = count - target.fixes_needed; i < count; i++) {
+    if (!is_good(run[i], target)) return false;
+  }
+
+  return true;
+}
+
 // Returns how many of the fixes were arrivals.
 static long walk_around(stakeout_Target target) {
   stakeout_StakeoutOrBadTarget loaded = stakeout_Stakeout_load(&target);
@@ -222,9 +250,16 @@ static long walk_around(stakeout_Target target) {
   stakeout_Stakeout twin = stakeout_Stakeout_load(&target).ok;
 
   Model model = {0};
+  stakeout_Fix run[fixes_per_corner];
   long arrivals = 0, in_a_row = 0;
   for (int i = 0; i < fixes_per_corner; i++) {
     if (between(0, 19) == 0) begin_measuring(&loaded.ok, &model);
+    while (between(0, 9) == 0) {
+      int64_t next = scatter(30, 31);
+      change_tolerance(&twin, target.tolerance_mm, next);
+      target.tolerance_mm = change_tolerance(&loaded.ok, target.tolerance_mm, next);
+      check_record(stakeout_Stakeout_record(&loaded.ok), &model, target);
+    }
 
     stakeout_Fix fix;
     fix.position.easting_mm = scatter(target.corner.easting_mm, 20);
@@ -248,9 +283,10 @@ static long walk_around(stakeout_Target target) {
     int64_t north = target.corner.northing_mm - fix.position.northing_mm;
     check_directions(answer.ok, east, north, fix.heading_tenths);
 
-    in_a_row = is_within(east, north, target.tolerance_mm - fix.precision_mm) ? in_a_row + 1 : 0;
+    run[in_a_row] = fix;
+    in_a_row = is_good(fix, target) ? in_a_row + 1 : 0;
     CHECK((answer.ok.arrival == stakeout_Arrival_seeking) == (in_a_row == 0));
-    CHECK((answer.ok.arrival == stakeout_Arrival_arrived) == (in_a_row >= target.fixes_needed));
+    CHECK((answer.ok.arrival == stakeout_Arrival_arrived) == has_arrived(run, in_a_row, target));
     arrivals += answer.ok.arrival == stakeout_Arrival_arrived;
   }
 

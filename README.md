@@ -171,11 +171,62 @@ so don't take that one's record for the new one's.
 Averaging can't remove an error that all the fixes share, such as a wrong base position or a pole
 that leans. And a frozen receiver, which repeats its last fix, looks like a steady pole.
 
+## Change the tolerance
+
+`set_tolerance` gives the loaded corner a new tolerance, at any time. It lasts until it's changed
+again or a corner is loaded, and a negative one is refused. In a walk, the line is `tolerance MM`.
+
+```c
+#include <stdio.h>
+#include "stakeout.h"
+
+int main(void) {
+  stakeout_Target target = {
+      .zone.south_west = {.easting_mm = 0, .northing_mm = 0},
+      .zone.north_east = {.easting_mm = 100000, .northing_mm = 100000},
+      .corner = {.easting_mm = 50000, .northing_mm = 50000},
+      .tolerance_mm = 30,
+      .fixes_needed = 2,
+  };
+  stakeout_StakeoutOrBadTarget loaded = stakeout_Stakeout_load(&target);
+  if (loaded.kind != stakeout_StakeoutOrBadTarget_ok) return 1;
+  stakeout_Stakeout stakeout = loaded.ok;
+
+  stakeout_FixWithoutHeading fix = {.position = {50003, 50004}, .precision_mm = 12};
+  stakeout_Stakeout_guide_without_heading(&stakeout, &fix);  // This is the first of the 2.
+
+  // The tolerance should have been 20 mm.
+  stakeout_NothingOrBadTarget set = stakeout_Stakeout_set_tolerance(&stakeout, 20);
+  if (set.kind != stakeout_NothingOrBadTarget_ok) return 1;  // The old one still applies.
+
+  stakeout_GuidanceWithoutTurnOrBadFix answer =
+      stakeout_Stakeout_guide_without_heading(&stakeout, &fix);
+  if (answer.kind != stakeout_GuidanceWithoutTurnOrBadFix_ok) return 1;
+
+  // Prints "arrived", since the first fix is within 20 mm too.
+  puts(answer.ok.arrival == stakeout_Arrival_arrived ? "arrived" : "not yet");
+}
+```
+
+- The run toward arrival carries on. But a fix only counts while it's within the tolerance in force,
+  so after a narrower one, the count is of the fixes since the last that's outside it. A wider one
+  doesn't bring back a fix that didn't count when it came.
+- If `fixes_needed` is over 32, and a narrower tolerance leaves out a fix of the run, arrival may
+  come late, since the library can't keep every fix. It's never early.
+- A measurement keeps its fixes and its counts, and later fixes are taken or skipped by the new
+  tolerance. The verdict is by the tolerance in force when the record is read. So a result that holds a
+  fix whose precision alone exceeds a narrower tolerance is a fail.
+
+An arrival or a verdict that's already on the screen was by the old tolerance. Take the arrival off
+until the next fix, and call `record` again.
+
 ## What's proved
 
 - Arrival is never reported while distance plus stated precision exceeds the tolerance. It's
-  reported exactly when the last `fixes_needed` fixes since `load` were all accepted and within
-  tolerance.
+  reported only when the last `fixes_needed` fixes since `load` were all accepted, and are within
+  both the tolerance that they came under and the one in force.
+- It's always reported then, unless `fixes_needed` is over 32 and a narrower tolerance leaves out a
+  fix of the run. Even so, it's no later than if the corner had been loaded again at the change.
 - The distance is the true one, rounded up to a millimetre, with no overflow anywhere in the zone.
 - A corner loads exactly when its zone's limits are in order and within a million kilometres of the
   origin, it's inside that zone, its tolerance isn't negative, and `fixes_needed` is at least 2.
@@ -199,6 +250,11 @@ that leans. And a frozen receiver, which repeats its last fix, looks like a stea
 - A measurement is refused exactly when its count isn't from 2 to 1,000,000, or else its limit is
   negative, and that changes nothing. Beginning again, or loading a corner, discards the old one.
 - Measuring changes no guidance and no arrival state.
+- A new tolerance is refused exactly when it's negative. A refusal changes nothing, and nor does the
+  tolerance that's already in force.
+- Changing the tolerance leaves the corner, the zone, `fixes_needed` and any measurement as they
+  were. Later fixes and records go by the new one, and a wider one never lowers the count toward
+  arrival.
 - No call allocates, frees or panics, whatever numbers it's given, and each always returns.
 
 ## Where the proofs stop
@@ -217,11 +273,14 @@ that leans. And a frozen receiver, which repeats its last fix, looks like a stea
 
 - That bearings agree with `atan2`, both Stet's and C's. Those sines and cosines are checked against
   C's too, a hundred-millionth of a degree each side of all 3600 edges between bearings.
-- The built library as C sees it. test/hosts.sh makes a release, runs the two whole programs
+- That more than the latest 32 fixes of a run usually still count, where a narrower tolerance leaves
+  out an earlier one.
+- The built library as C sees it. test/hosts.sh makes a release, runs the three whole programs
   above, and checks a million random fixes, with and without headings, and the record after each,
-  while it counts calls to the allocator. It needs `cc` with a GNU-style linker, and GNU coreutils.
+  among changes of tolerance, while it counts calls to the allocator. It needs `cc` with a GNU-style
+  linker, and GNU coreutils.
 - The C caller: the sample walks, how it shows every turn, a fix with no heading and a record, a
-  measurement of a million fixes, each refusal, and where it stops, including when a walk is cut off
-  at any byte, or a read or a write fails partway.
+  measurement of a million fixes, changes of tolerance, each refusal, and where it stops, including
+  when a walk is cut off at any byte, or a read or a write fails partway.
 
 To check all of it, run `stet prove --thorough`, and then `stet test --thorough --scripts`.

@@ -30,6 +30,10 @@ readme_block c 3 >"$build/measure.c"
 compile "$build/measure.c" -o "$build/measure"
 [ "$("$build/measure")" = "PASS, miss 5 mm" ]
 
+readme_block c 4 >"$build/tolerance.c"
+compile "$build/tolerance.c" -o "$build/tolerance"
+[ "$("$build/tolerance")" = "arrived" ]
+
 compile hosts/c/replay.c -o "$build/replay"
 sh hosts/c/replay_test.sh "$build/replay"
 readme_block records 1 >"$build/records"

@@ -50,8 +50,9 @@
   both the tolerance that it came under and the one in force. So a wider tolerance doesn't bring
   back a fix that didn't count when it came, but undoing a narrower one restores the run.
 - If more than 32 fixes are needed, and a narrower tolerance leaves out a fix of the run, some later
-  ones may not count either. That takes a run in which 34 fixes were each, at one time, worse than
-  all those after them. The latest 32 always count, as do all those since the change.
+  ones may not count either. That only happens if the run has at some point had 34 fixes that were
+  each worse than all the later ones, as on a long, steady approach. Of the good fixes at its end,
+  the latest 32 always count, and so do all those since the last change.
 - A loaded corner that C has zeroed or overwritten isn't checked, and has no checksum.
 - A heading of 3600 is north. Headings have to be from grid north, and not magnetic or true north.
 - The controller can say that a fix has no heading, but not by a number: -1 and 3601 are out of

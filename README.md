@@ -222,44 +222,61 @@ until the next fix, and call `record` again.
 
 ## What's proved
 
-- Arrival is never reported while distance plus stated precision exceeds the tolerance. It's
-  reported only when the last `fixes_needed` fixes since `load` were all accepted, and are within
-  both the tolerance that they came under and the one in force.
-- It's always reported then, unless `fixes_needed` is over 32 and a narrower tolerance leaves out a
-  fix of the run. Even so, it's no later than if the corner had been loaded again at the change.
+Arrival:
+
+- Arrival is never reported while distance plus stated precision exceeds the tolerance.
+- A fix counts toward arrival if it was accepted, and is within both the tolerance that it came
+  under and the one in force. Arrival is reported only when the last `fixes_needed` fixes since
+  `load` all count.
+- It's always reported then, with one exception. If `fixes_needed` is over 32, and the run has a fix
+  that's outside a narrower tolerance, arrival may be late. Each further narrowing can delay it
+  again, but it's never later than if the corner had been loaded again at the latest change.
+
+Guidance:
+
 - The distance is the true one, rounded up to a millimetre, with no overflow anywhere in the zone.
-- A corner loads exactly when its zone's limits are in order and within a million kilometres of the
-  origin, it's inside that zone, its tolerance isn't negative, and `fixes_needed` is at least 2.
-- A fix is refused exactly when it's outside the zone, it has a heading that isn't from 0 to 3600,
-  or its precision is negative.
-- A refusal gives the first reason that applies, in the order of the two sentences above.
-- The turn is greater than -180 degrees and at most 180, and takes the heading to the reported bearing.
-- Exactly on the corner, the bearing is the heading, and the turn is 0. With no heading, there's no
-  bearing there. The answer for a fix with no heading never has a turn, since its type has none.
-- Leaving out a heading that's in range changes no distance, offset or arrival state, for that fix
-  or a later one, and no bearing off the corner.
 - Each offset is right to a hundredth of a millimetre.
 - Off the corner, the bearing is right to the nearest tenth of a degree. Within a hundred-millionth
   of a degree of halfway between two tenths, it may be either.
+- The turn is greater than -180 degrees and at most 180, and takes the heading to the reported bearing.
+- Exactly on the corner, the bearing is the heading, and the turn is 0.
+- A fix with no heading never gets a turn, and exactly on the corner it gets no bearing. Otherwise,
+  leaving out a heading that's in range changes no guidance, for that fix or a later one.
+
+Measuring:
+
 - A stake passes exactly when its miss plus the worst precision of its fixes is at most the
-  tolerance.
-- A result is the mean of exactly as many fixes as were asked for, all sent since the measurement
-  began, and within its spread limit. The mean is exact anywhere in the zone before it's rounded.
+  tolerance in force.
+- A result is the mean, to the nearest millimetre, of exactly as many fixes as were asked for. They
+  were all sent since the measurement began, and are within its spread limit.
 - Which fixes are taken, skipped or dropped, when a measurement finishes, and every field of its
-  record, are as described above. The counts of skips and restarts stop at 2^63 - 1.
-- A measurement is refused exactly when its count isn't from 2 to 1,000,000, or else its limit is
-  negative, and that changes nothing. Beginning again, or loading a corner, discards the old one.
+  record, are as "Measure the stake" describes. The counts of skips and restarts stop at 2^63 - 1.
+- Beginning again, or loading a corner, discards the old measurement.
 - Measuring changes no guidance and no arrival state.
-- A new tolerance is refused exactly when it's negative. A refusal changes nothing, and nor does the
-  tolerance that's already in force.
-- Changing the tolerance leaves the corner, the zone, `fixes_needed` and any measurement as they
-  were. Later fixes and records go by the new one, and a wider one never lowers the count toward
-  arrival.
-- No call allocates, frees or panics, whatever numbers it's given, and each always returns.
+
+Changing the tolerance:
+
+- The corner, the zone, `fixes_needed`, and a measurement's fixes and counts stay as they were.
+  Later fixes and verdicts go by the new tolerance.
+- A wider tolerance never lowers the count toward arrival, and giving the one that's already in
+  force changes nothing.
+
+These are the only reasons for a refusal, and the first that applies is given:
+
+- A corner is refused if its zone's limits are out of order or over a million kilometres from the
+  origin, it's outside that zone, its tolerance is negative, or `fixes_needed` is less than 2.
+- A fix is refused if it's outside the zone, it has a heading that isn't from 0 to 3600, or its
+  precision is negative.
+- A measurement is refused if its count isn't from 2 to 1,000,000, or its spread limit is negative.
+  That changes nothing.
+- A new tolerance is refused if it's negative. That changes nothing either.
+
+No call allocates, frees or panics, whatever numbers it's given, and each always returns.
 
 ## Where the proofs stop
 
 - They're about the Stet source, and trust the compiler and the processor's floating point.
+- The controller has to pass valid pointers, and leave as much stack as stakeout.h says.
 - They take each fix at its word. A receiver that's farther off than its stated precision can still
   cause a false arrival or a false pass.
 - They hold for a `stakeout_Stakeout` that `load` returned, and that only the library's calls have

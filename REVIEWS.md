@@ -42,3 +42,58 @@ README.md or NOTES.md names each of these, and I saw each happen. The walks begi
    refusal gets `arrived` on the previous corner. The replay stops instead.
 6. **A damaged struct isn't noticed.** With one bit of a loaded corner's 30 mm tolerance flipped
    from C, two fixes 2 m off gave `arrived`.
+
+## 2027-01-07, a second review, at 425d8e4
+I found no bug.
+
+### What I tried
+I looked where the first review didn't, again through releases of the C library.
+
+- Every sequence of 7 calls from 11 choices (fixes, tolerances, refusals and `measure`), with 2, 3
+  and 4 fixes needed. All 58 million agreed with a plain model, in arrival and in the record.
+- 580,000 offsets built from known answers, in every quadrant and all over the largest zone: whole
+  and nearly whole distances exactly at the tolerance, about-turns, and the grid points closest to
+  each edge between two bearings. A bearing only went to the other tenth within about 10^-14 degrees
+  of an edge, which README.md allows.
+- NOTES.md's limits on a late arrival (gap 1), over 18 million fixes. They held, and its 34 is
+  exact. In simulated noisy approaches that needed 40 to 120 fixes, narrowing 3000 mm to 30 or 100
+  was never late. Narrowing it to 500 was late in up to 29% of walks, at 10 mm a fix.
+- The release's second copy of the per-fix code, for older processors, which a newer one never runs.
+  I forced it for all of the above but the noisy approaches, and for the long-walk test. It passed.
+- All 17 committed versions of the replay and the long-walk test, against today's library. Each
+  compiles unchanged, and the replays still show the sample walk. The long-walk tests pass.
+- C99 to C23, C++, `-O0` to `-O3 -flto`, static, shared and freestanding builds, the sanitizers,
+  valgrind, a struct beside unmapped pages, trapping float exceptions, and a struct that's saved and
+  then restored in a new process. As a plug-in, its first calls on a new thread allocated nothing.
+- README.md's commands in a fresh clone, and its example with no heading, which no test compiles.
+- A walk given twice, one that starts again after a cut at each byte, the replay piped into itself,
+  a 200 MB line, and closed input and output. A fix takes 0.3 to 0.45 µs, whether it's on the
+  corner, across the zone, in an endless run or being measured.
+
+### More known gaps, for the owner to decide
+README.md or NOTES.md names the rule behind each of these, and I saw each happen. The walks begin
+with `zone 0 0 100000 100000`.
+
+7. **A wider tolerance brings back a fix that a narrower one had left out.** Give
+   `corner 50000 50000 3000 3`, `fix 52000 50000 - 10`, `tolerance 30`, `fix 50000 50000 - 10`,
+   `tolerance 3000` and `fix 50000 50000 - 10`. The last shows ARRIVED, by counting the fix that's
+   2 m off. The ticket says that a wider tolerance doesn't bring back a fix "that didn't count
+   toward arrival". NOTES.md reads that as "when it came", and doesn't ask you about it. All three
+   fixes are within the tolerance in force.
+8. **An old PASS can be taken for a new one.** After `corner 50000 50000 30 2`, `measure 2 20` and
+   two fixes on the corner, have a controller ignore a refused `measure` with a count of 1, and send
+   two fixes 200 mm off. The record is still a PASS, with a miss of 0. Likewise, one that ignores a
+   refused tolerance of -30 goes on arriving by the old one. The replay stops at both.
+9. **A record doesn't say which tolerance judged it.** Give `corner 50000 50000 30 2`,
+   `measure 2 20`, `fix 50200 50000 - 10` twice, `record`, `tolerance 300` and `record`. The two
+   lines differ only in FAIL and PASS, and nothing is shown between them. The tickets ask for just
+   that, but a saved PASS can't show that the tolerance was mistyped, or widened afterward.
+10. **A narrower tolerance can doom a measurement that's under way, with no sign until it ends.**
+    Give `corner 50000 50000 300 2`, `measure 3 20`, `fix 50000 50000 - 35`, `tolerance 30`, and
+    `fix 50000 50000 - 10` twice. The progress looks as usual, and the result is a FAIL with a miss
+    of 0, for the first fix's precision. The ticket's case 5 asks for it.
+11. **A cut log can still mislead, and exit with 0.** Take gap 9's walk with its two tolerances
+    swapped, and cut it after the first `record`. It ends on a PASS, where the whole log ends on a
+    FAIL. And the check for a line's ending is lost if a controller restarts and adds to the same
+    log. With `corner 50000 50000 30 2` and `fix 50000 50000 0 12`, cut `fix 50000 50000 0 45` after
+    its 4, and go on with a blank line. That shows ARRIVED. The replay can't tell in either case.

@@ -357,6 +357,15 @@ stake: FAIL  $stake  precision 0.014  fixes 2  skipped 0  restarts 0
 stake: PASS  $stake  precision 0.014  fixes 2  skipped 0  restarts 0
 stake: FAIL  $stake  precision 0.014  fixes 2  skipped 0  restarts 0"
 
+# A result gives the tolerance that judged it, to its last digit.
+figures="at 50.200 50.000  miss 0.200  north +0.000  east -0.200  spread 0.000  precision 0.010  \
+fixes 2  skipped 0  restarts 0"
+check_records "measure 2 20; fix 50200 50000 - 10; fix 50200 50000 - 10; record
+  tolerance 300; record; tolerance $most; record" "\
+stake: FAIL  $figures  tolerance 0.030
+stake: PASS  $figures  tolerance 0.300
+stake: PASS  $figures  tolerance 9223372036854775.807"
+
 # A measurement keeps its fixes and its counts, and takes or skips later ones by the new tolerance.
 lines="measure 2 20; fix 50100 50000 - 35; fix 50100 50000 - 12; tolerance 40; record
   fix 50102 50000 - 35; record"

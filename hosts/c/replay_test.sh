@@ -357,6 +357,34 @@ stake: FAIL  $stake  precision 0.014  fixes 2  skipped 0  restarts 0
 stake: PASS  $stake  precision 0.014  fixes 2  skipped 0  restarts 0
 stake: FAIL  $stake  precision 0.014  fixes 2  skipped 0  restarts 0"
 
+# Whoever reads a saved result can work out its verdict from that line alone. These have misses and
+# precisions on both sides of each tolerance, which comes before, among or after their fixes.
+awk -v start="$start" 'BEGIN {
+  printf "%s", start
+  for (miss = 0; miss <= 1200; miss += 300) for (precision = 0; precision <= 30; precision += 15) {
+    for (slack = -1; slack <= 1; slack++) for (place = 0; place <= 2; place++) {
+      if (miss + precision + slack < precision) continue
+      print "tolerance 5000\nmeasure 2 0"
+      for (sent = 0; sent <= 2; sent++) {
+        if (sent == place) print "tolerance", miss + precision + slack
+        if (sent < 2) print "fix", 50000 + miss, 50000, "-", precision
+      }
+      print "record"
+    }
+  }
+}' | "$replay" >"$scratch/shown"
+awk 'function mm(name, i) {
+  for (i = 1; i < NF; i++) if ($i == name) return int($(i + 1) * 1000 + 0.5)
+  fail("This result has no " name)
+}
+function fail(why) { print why ":\n" $0; exit 1 }
+/^stake:/ {
+  verdict = mm("miss") + mm("precision") <= mm("tolerance") ? "PASS" : "FAIL"
+  if ($2 != verdict) fail("By its own figures, this is a " verdict)
+  seen[verdict]++
+}
+END { if (seen["PASS"] != 90 || seen["FAIL"] != 36) exit 1 }' "$scratch/shown"
+
 # A result gives the tolerance that judged it, to its last digit.
 figures="at 50.200 50.000  miss 0.200  north +0.000  east -0.200  spread 0.000  precision 0.010  \
 fixes 2  skipped 0  restarts 0"

@@ -27,6 +27,7 @@
 12. Measuring never changes my guidance, or whether I've arrived.
 13. Changing the tolerance never loses a measurement, or a fix that it holds.
 14. Giving the tolerance that I already have changes nothing.
+15. A result's verdict always agrees with the miss, the precision and the tolerance that it gives.
 
 ## Other rules
 - The controller gives the zone's limits, and the count of fixes, which is 2 or more.

@@ -112,7 +112,7 @@ Each fix shows its usual line, and each `record` shows one of these, with length
 ```records
 stake: none
 stake: measuring 1 of 3  skipped 0  restarts 0
-stake: PASS  at 50.003 50.004  miss 0.005  north -0.004  east -0.003  spread 0.002  precision 0.014  fixes 3  skipped 0  restarts 0
+stake: PASS  at 50.003 50.004  miss 0.005  north -0.004  east -0.003  spread 0.002  precision 0.014  fixes 3  skipped 0  restarts 0  tolerance 0.030
 ```
 
 A controller calls `measure`, sends fixes as usual, and calls `record` whenever it likes.
@@ -156,6 +156,7 @@ int main(void) {
 | Field of the result | What it holds |
 |-|-|
 | `passes` | Whether the miss plus the worst precision is at most the tolerance |
+| `tolerance_mm` | The tolerance that judged it, which is the one in force when the record is read |
 | `position` | The mean, to the nearest millimetre. An exact half goes away from the corner |
 | `miss_mm` | That position's distance from the corner, rounded up |
 | `offset_m.north`, `offset_m.east` | How far to move the stake, in metres |
@@ -246,7 +247,7 @@ Guidance:
 Measuring:
 
 - A stake passes exactly when its miss plus the worst precision of its fixes is at most the
-  tolerance in force.
+  tolerance in force. Its result gives all three, so the verdict always agrees with them.
 - A result is the mean, to the nearest millimetre, of exactly as many fixes as were asked for. They
   were all sent since the measurement began, and are within its spread limit.
 - Which fixes are taken, skipped or dropped, when a measurement finishes, and every field of its

@@ -44,6 +44,8 @@ pub data Stake {
   skipped: Int,
   // How many times the pole moved.
   restarts: Int,
+  // The tolerance that judged it, which is the one in force when the record was read.
+  tolerance_mm: Int,
 }
 
 pub type Measurement {
@@ -112,6 +114,7 @@ pub fn Measurement.record(self, corner: GridPoint, tolerance_mm: Int) -> Record 
       fix_count: held.count,
       skipped: @skipped,
       restarts: @restarts,
+      tolerance_mm,
     })
   }
 
@@ -187,5 +190,6 @@ spec fn is_result_of(stake: Stake, samples: [Sample], corner: Point, tolerance_m
     and stake.offset_m.north == F64(corner.northing_mm - stake.position.northing_mm) / 1000.0
     and stake.spread_mm == spread(samples)
     and stake.worst_precision_mm == highest(precisions_of(samples))
+    and stake.tolerance_mm == tolerance_mm
     and stake.passes == (stake.miss_mm + stake.worst_precision_mm <= tolerance_mm)
 }

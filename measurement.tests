@@ -58,6 +58,7 @@ test "the record has no measurement, then its progress, and then a result that s
     fix_count: 3,
     skipped: 0,
     restarts: 0,
+    tolerance_mm: 30,
   }
 
   expect stakeout.stake() == stake
@@ -147,14 +148,14 @@ test "a miss plus a huge precision doesn't overflow into a pass" {
   expect stakeout.stake().miss_mm == 5 and stakeout.stake().passes == passes
 }
 
-test "a finished measurement is judged by the tolerance in force, and is otherwise the same" {
+test "a finished measurement gives the tolerance in force and its verdict, and is else the same" {
   var stakeout = measuring(2, 20)
   for _ in 0..2 { _ = stakeout.send(50_012, 50_016, none, 14) }
 
   stake = stakeout.stake()
   for (tolerance_mm, passes) in [(34, true), (33, false), (0, false), (Int.max_value(), true)] {
     stakeout.set_tolerance(tolerance_mm)
-    expect stakeout.stake() == Stake { ..stake, passes }
+    expect stakeout.stake() == Stake { ..stake, passes, tolerance_mm }
   }
 }
 
@@ -241,6 +242,7 @@ fn expected_record(plan: Plan, sent: [(Reading, Int)], tolerance_mm: Int) -> Rec
     fix_count: plan.fix_count,
     skipped,
     restarts,
+    tolerance_mm,
   })
 }
 

@@ -371,6 +371,11 @@ export fn Stakeout.record(self) -> Record {
     }
   }
 
+  // A result's verdict agrees with the miss, the precision and the tolerance that it gives.
+  claim if result is :finished(stake) {
+    stake.passes == (stake.miss_mm + stake.worst_precision_mm <= stake.tolerance_mm)
+  }
+
   // A result is the mean of as many fixes as were asked for, all sent since the measurement began,
   // and within its spread limit.
   claim if result is :finished(stake) and @measurement is some(current) {

@@ -198,6 +198,7 @@ static void check_stake(stakeout_Stake stake, const Model *model, stakeout_Targe
   CHECK(stake.spread_mm == spread_of(model) && stake.worst_precision_mm == precision);
   CHECK(stake.fix_count == model->count);
   CHECK(stake.skipped == model->skipped && stake.restarts == model->restarts);
+  CHECK(stake.tolerance_mm == target.tolerance_mm);
   CHECK(stake.passes == is_within(east, north, target.tolerance_mm - precision));
   passes_seen += stake.passes;
   fails_seen += !stake.passes;

@@ -114,15 +114,16 @@ static void show_record(const Controller *controller) {
     return;
   }
 
-  // The zone doesn't limit a precision, so a double might not hold all of its digits.
+  // The zone doesn't limit a precision or a tolerance, so a double might not hold all their digits.
   stakeout_Stake stake = record.finished;
   printf("stake: %s  at %.3f %.3f  miss %.3f  north %+.3f  east %+.3f  spread %.3f"
          "  precision %" PRId64 ".%03" PRId64 "  fixes %" PRId64 "  skipped %" PRId64
-         "  restarts %" PRId64 "\n",
+         "  restarts %" PRId64 "  tolerance %" PRId64 ".%03" PRId64 "\n",
          stake.passes ? "PASS" : "FAIL", stake.position.easting_mm / 1000.0,
          stake.position.northing_mm / 1000.0, stake.miss_mm / 1000.0, stake.offset_m.north,
          stake.offset_m.east, stake.spread_mm / 1000.0, stake.worst_precision_mm / 1000,
-         stake.worst_precision_mm % 1000, stake.fix_count, stake.skipped, stake.restarts);
+         stake.worst_precision_mm % 1000, stake.fix_count, stake.skipped, stake.restarts,
+         stake.tolerance_mm / 1000, stake.tolerance_mm % 1000);
 }
 
 static const char blanks[] = " \t\r\n";

@@ -250,48 +250,48 @@ check_records "record; measure 3 20; fix 50002 50003 900 12; record
   corner 50000 50000 30 2; record" "\
 stake: none
 stake: measuring 1 of 3  skipped 0  restarts 0
-stake: PASS  $stake  spread 0.002  precision 0.014  fixes 3  skipped 0  restarts 0
-stake: PASS  $stake  spread 0.002  precision 0.014  fixes 3  skipped 0  restarts 0
+stake: PASS  $stake  spread 0.002  precision 0.014  fixes 3  skipped 0  restarts 0  tolerance 0.030
+stake: PASS  $stake  spread 0.002  precision 0.014  fixes 3  skipped 0  restarts 0  tolerance 0.030
 stake: none"
 
 # A stake passes at the tolerance, and fails a millimetre over.
 check_records "measure 2 20; fix 50003 50004 - 25; fix 50003 50004 - 12; record
   measure 2 20; fix 50003 50004 - 26; fix 50003 50004 - 12; record" "\
-stake: PASS  $stake  spread 0.000  precision 0.025  fixes 2  skipped 0  restarts 0
-stake: FAIL  $stake  spread 0.000  precision 0.026  fixes 2  skipped 0  restarts 0"
+stake: PASS  $stake  spread 0.000  precision 0.025  fixes 2  skipped 0  restarts 0  tolerance 0.030
+stake: FAIL  $stake  spread 0.000  precision 0.026  fixes 2  skipped 0  restarts 0  tolerance 0.030"
 
 # Fixes that are each out of tolerance can pass together, if they're within the spread limit.
 check_records "measure 2 40; fix 50020 50000 - 14; fix 49980 50000 - 14; record
   measure 2 39; fix 50020 50000 - 14; fix 49980 50000 - 14; record" "\
 stake: PASS  at 50.000 50.000  miss 0.000  north +0.000  east +0.000  spread 0.040  \
-precision 0.014  fixes 2  skipped 0  restarts 0
+precision 0.014  fixes 2  skipped 0  restarts 0  tolerance 0.030
 stake: measuring 1 of 2  skipped 0  restarts 1"
 
 # An earlier fix isn't averaged, and halves go away from the corner.
 check_records "fix 50000 50000 0 12
   measure 2 5; fix 50001 49999 0 12; fix 50002 49998 0 12; record" "\
 stake: PASS  at 50.002 49.998  miss 0.003  north +0.002  east -0.002  spread 0.001  \
-precision 0.012  fixes 2  skipped 0  restarts 0"
+precision 0.012  fixes 2  skipped 0  restarts 0  tolerance 0.030"
 
 # Refused and imprecise fixes are counted, until the measurement has finished.
 check_records "measure 2 20; fix 50100 50000 0 30; fix 90000 90000 0 31; fix -1 0 0 12
   fix 50100 50000 3601 12; fix 50102 50000 - 12; fix -1 0 0 12; record" "\
 stake: FAIL  at 50.101 50.000  miss 0.101  north +0.000  east -0.101  spread 0.002  \
-precision 0.030  fixes 2  skipped 3  restarts 0"
+precision 0.030  fixes 2  skipped 3  restarts 0  tolerance 0.030"
 
 # The pole creeps north.
 check_records "measure 3 10; fix 50000 50000 0 29; fix -1 0 0 12; fix 50000 50006 0 12
   fix 50000 50012 0 12; record; fix 50000 50012 0 12; fix 50000 50013 0 12; record" "\
 stake: measuring 1 of 3  skipped 1  restarts 1
 stake: PASS  at 50.000 50.012  miss 0.012  north -0.012  east +0.000  spread 0.001  \
-precision 0.012  fixes 3  skipped 1  restarts 1"
+precision 0.012  fixes 3  skipped 1  restarts 1  tolerance 0.030"
 
 # A new zone leaves a measurement alone. No sign or digit is lost on the way to the screen.
 most=9223372036854775807
 check_records "zone -9 -9 9 9; corner 0 0 $most 2; measure 2 $most; fix -1 0 - $most
   zone 100 100 200 200; fix 0 0 - 0; record" "\
 stake: FAIL  at -0.001 0.000  miss 0.001  north +0.000  east +0.001  spread 0.001  \
-precision 9223372036854775.807  fixes 2  skipped 0  restarts 0"
+precision 9223372036854775.807  fixes 2  skipped 0  restarts 0  tolerance 9223372036854775.807"
 
 # The mean of a million fixes is exact, right across the largest zone.
 edge=1000000000000
@@ -302,8 +302,8 @@ edge=1000000000000
 } | "$replay" >"$scratch/shown"
 tail -n 1 "$scratch/shown" >"$scratch/record"
 echo "stake: FAIL  at 1000000000.000 1000000000.000  miss 2828427124.747  north -2000000000.000  \
-east -2000000000.000  spread 0.000  precision 0.000  fixes 1000000  skipped 0  restarts 0" |
-  diff - "$scratch/record"
+east -2000000000.000  spread 0.000  precision 0.000  fixes 1000000  skipped 0  restarts 0  \
+tolerance 0.030" | diff - "$scratch/record"
 
 # A line is checked for its form, then for a corner, and then for its count and its limit.
 for numbers in "1 -1" "1000001 5"; do
@@ -353,9 +353,9 @@ lines="measure 2 20; fix 50012 50016 - 14; fix 50012 50016 - 14; record
 stake="at 50.012 50.016  miss 0.020  north -0.016  east -0.012  spread 0.000"
 check_arrivals "$lines" "seeking seeking"
 check_records "$lines" "\
-stake: FAIL  $stake  precision 0.014  fixes 2  skipped 0  restarts 0
-stake: PASS  $stake  precision 0.014  fixes 2  skipped 0  restarts 0
-stake: FAIL  $stake  precision 0.014  fixes 2  skipped 0  restarts 0"
+stake: FAIL  $stake  precision 0.014  fixes 2  skipped 0  restarts 0  tolerance 0.030
+stake: PASS  $stake  precision 0.014  fixes 2  skipped 0  restarts 0  tolerance 0.034
+stake: FAIL  $stake  precision 0.014  fixes 2  skipped 0  restarts 0  tolerance 0.033"
 
 # Whoever reads a saved result can work out its verdict from that line alone. These have misses and
 # precisions on both sides of each tolerance, which comes before, among or after their fixes.
@@ -401,12 +401,13 @@ check_arrivals "$lines" "seeking seeking seeking"
 check_records "$lines" "\
 stake: measuring 1 of 2  skipped 1  restarts 0
 stake: FAIL  at 50.101 50.000  miss 0.101  north +0.000  east -0.101  spread 0.002  \
-precision 0.035  fixes 2  skipped 1  restarts 0"
+precision 0.035  fixes 2  skipped 1  restarts 0  tolerance 0.040"
 
 lines="measure 2 20; fix 50012 50016 - 25; tolerance 20; fix 50012 50016 - 21
   fix 50012 50016 - 20; record"
 check_arrivals "$lines" "seeking seeking seeking"
-check_records "$lines" "stake: FAIL  $stake  precision 0.025  fixes 2  skipped 1  restarts 0"
+check_records "$lines" "\
+stake: FAIL  $stake  precision 0.025  fixes 2  skipped 1  restarts 0  tolerance 0.020"
 
 # A run of a million fixes, each better than the last, carries on under a tolerance that they meet.
 {

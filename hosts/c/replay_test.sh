@@ -409,6 +409,22 @@ check_arrivals "$lines" "seeking seeking seeking"
 check_records "$lines" "\
 stake: FAIL  $stake  precision 0.025  fixes 2  skipped 1  restarts 0  tolerance 0.020"
 
+# A measurement that holds a fix too imprecise for the tolerance says so, and carries on.
+doomed="corner 50000 50000 300 2; measure 3 20; fix 50000 50000 - 35; tolerance 30; record"
+check_records "$doomed; fix 50000 50000 - 10; record; fix 50000 50000 - 10; record" "\
+stake: measuring 1 of 3  skipped 0  restarts 0  too imprecise to pass
+stake: measuring 2 of 3  skipped 0  restarts 0  too imprecise to pass
+stake: FAIL  at 50.000 50.000  miss 0.000  north +0.000  east +0.000  spread 0.000  \
+precision 0.035  fixes 3  skipped 0  restarts 0  tolerance 0.030"
+
+# The warning goes with a wide enough tolerance, or a restart, and a skipped fix doesn't raise it.
+check_records "$doomed; tolerance 35; record; tolerance 34; record
+  fix 50021 50000 - 10; fix 50021 50000 - 35; record" "\
+stake: measuring 1 of 3  skipped 0  restarts 0  too imprecise to pass
+stake: measuring 1 of 3  skipped 0  restarts 0
+stake: measuring 1 of 3  skipped 0  restarts 0  too imprecise to pass
+stake: measuring 1 of 3  skipped 1  restarts 1"
+
 # A run of a million fixes, each better than the last, carries on under a tolerance that they meet.
 {
   printf '%s\n' "$zone" "corner 5 5 $most 1000000"

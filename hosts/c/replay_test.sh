@@ -409,6 +409,31 @@ check_arrivals "$lines" "seeking seeking seeking"
 check_records "$lines" "\
 stake: FAIL  $stake  precision 0.025  fixes 2  skipped 1  restarts 0  tolerance 0.020"
 
+# A measurement warns exactly when a perfect finish would still fail. Each of these takes 4 steps,
+# in every order, shows its progress, and is then finished by exact fixes on the corner. A step is a
+# fix of some precision, a refused fix, a pole that moves and comes back, or a new tolerance.
+awk 'BEGIN {
+  kinds = split("fix 0 0 - 20;fix 0 0 - 21;fix 0 0 - 22;fix 3 0 - 0;fix 2 0 - 0\nfix 0 0 - 0;" \
+    "tolerance 20;tolerance 21;tolerance 22", steps, ";")
+  print "zone 0 0 2 0"
+  for (walk = 0; walk < kinds ^ 4; walk++) {
+    print "corner 0 0 21 2\nmeasure 5 1"
+    for (i = 0; i < 4; i++) print steps[int(walk / kinds ^ i) % kinds + 1]
+    print "record"
+    for (i = 0; i < 5; i++) print "fix 0 0 - 0"
+    print "record"
+  }
+}' | "$replay" >"$scratch/shown"
+grep ^stake: "$scratch/shown" | paste - - | awk -F '\t' '{
+  is_warned = $1 ~ /  too imprecise to pass$/
+  if ($2 !~ (is_warned ? "^stake: FAIL" : "^stake: PASS")) {
+    print "This progress gave no true sign of its result:\n" $1 "\n" $2
+    exit 1
+  }
+  warnings += is_warned
+}
+END { if (NR != 4096 || !warnings) exit 1 }'
+
 # A measurement that holds a fix too imprecise for the tolerance says so, and carries on.
 doomed="corner 50000 50000 300 2; measure 3 20; fix 50000 50000 - 35; tolerance 30; record"
 check_records "$doomed; fix 50000 50000 - 10; record; fix 50000 50000 - 10; record" "\

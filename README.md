@@ -215,11 +215,15 @@ int main(void) {
 - If `fixes_needed` is over 32, and a narrower tolerance leaves out a fix of the run, arrival may
   come late, since the library can't keep every fix. It's never early.
 - A measurement keeps its fixes and its counts, and later fixes are taken or skipped by the new
-  tolerance. The verdict is by the tolerance in force when the record is read. So a result that holds a
-  fix whose precision alone exceeds a narrower tolerance is a fail.
+  tolerance. The verdict is by the tolerance in force when the record is read. So a result that
+  holds a fix whose precision alone exceeds a narrower tolerance is a fail.
+- While an unfinished measurement holds such a fix, `record.measuring.is_too_imprecise` is true, and
+  the replay ends its line with `too imprecise to pass`. It's only a warning: the measurement
+  carries on, and the surveyor decides whether to begin again. A restart or a wide enough tolerance
+  ends the warning.
 
-An arrival or a verdict that's already on the screen was by the old tolerance. Take the arrival off
-until the next fix, and call `record` again.
+An arrival, a warning or a verdict that's already on the screen was by the old tolerance. Take the
+arrival off until the next fix, and call `record` again.
 
 ## What's proved
 
@@ -252,6 +256,8 @@ Measuring:
   were all sent since the measurement began, and are within its spread limit.
 - Which fixes are taken, skipped or dropped, when a measurement finishes, and every field of its
   record, are as "Measure the stake" describes. The counts of skips and restarts stop at 2^63 - 1.
+- An unfinished record warns exactly when it holds a fix whose precision alone exceeds the tolerance
+  in force.
 - Beginning again, or loading a corner, discards the old measurement.
 - Measuring changes no guidance and no arrival state.
 

@@ -24,6 +24,9 @@ pub data Progress {
   fix_count: Int,
   skipped: Int,
   restarts: Int,
+  // Whether it holds a fix whose precision alone exceeds the tolerance in force. It carries on, but
+  // can't pass with that fix and that tolerance.
+  is_too_imprecise: Bool,
 }
 
 // The result of a measurement.
@@ -123,6 +126,7 @@ pub fn Measurement.record(self, corner: GridPoint, tolerance_mm: Int) -> Record 
     fix_count: @plan.fix_count,
     skipped: @skipped,
     restarts: @restarts,
+    is_too_imprecise: @held is some(held) and held.worst_precision_mm > tolerance_mm,
   })
 }
 
@@ -175,6 +179,7 @@ pub spec fn is_record_of(
       and progress.fixes_taken < progress.fix_count
       and progress.fix_count == fix_count
       and tally.has_counts(progress.skipped, progress.restarts)
+      and progress.is_too_imprecise == tally.held.any(sample => sample.precision_mm > tolerance_mm)
     :finished(stake) => stake.fix_count == fix_count
       and is_result_of(stake, tally.held, corner, tolerance_mm)
       and tally.has_counts(stake.skipped, stake.restarts)

@@ -34,8 +34,14 @@ fn Stakeout.stake(self) -> Stake {
   stake
 }
 
-fn progress(fixes_taken: Int, fix_count: Int, skipped: Int = 0, restarts: Int = 0) -> Record {
-  :measuring(Progress { fixes_taken, fix_count, skipped, restarts })
+fn progress(
+  fixes_taken: Int,
+  fix_count: Int,
+  skipped: Int = 0,
+  restarts: Int = 0,
+  is_too_imprecise: Bool = false,
+) -> Record {
+  :measuring(Progress { fixes_taken, fix_count, skipped, restarts, is_too_imprecise })
 }
 
 test "the record has no measurement, then its progress, and then a result that stays" {
@@ -173,6 +179,8 @@ test "a narrower tolerance skips later fixes, and keeps a held one that it would
   var stakeout = measuring(2, 20)
   _ = stakeout.send(50_000, 50_000, none, 25)
   stakeout.set_tolerance(20)
+  expect stakeout.record() == progress(1, 2, is_too_imprecise: true)
+
   for precision_mm in [21, 20] { _ = stakeout.send(50_000, 50_000, none, precision_mm) }
 
   stake = stakeout.stake()
@@ -224,7 +232,8 @@ fn expected_record(plan: Plan, sent: [(Reading, Int)], tolerance_mm: Int) -> Rec
   }
 
   if taken.size < plan.fix_count {
-    return progress(taken.size, plan.fix_count, skipped, restarts)
+    is_too_imprecise = taken.any(fix => fix.precision > tolerance_mm)
+    return progress(taken.size, plan.fix_count, skipped, restarts, is_too_imprecise)
   }
 
   east = mean_of(taken.map(fix => fix.east))

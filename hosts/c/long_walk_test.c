@@ -131,7 +131,7 @@ typedef struct {
   int64_t count, skipped, restarts;
 } Model;
 
-static long passes_seen, fails_seen;
+static long passes_seen, fails_seen, warnings_seen;
 
 static void begin_measuring(stakeout_Stakeout *stakeout, Model *model) {
   stakeout_Plan plan;
@@ -212,6 +212,14 @@ static void check_record(stakeout_Record record, const Model *model, stakeout_Ta
     stakeout_Progress progress = record.measuring;
     CHECK(progress.fixes_taken == model->count && progress.fix_count == model->plan.fix_count);
     CHECK(progress.skipped == model->skipped && progress.restarts == model->restarts);
+
+    bool is_too_imprecise = false;
+    for (int i = 0; i < model->count; i++) {
+      is_too_imprecise |= model->taken[i].precision_mm > target.tolerance_mm;
+    }
+
+    CHECK(progress.is_too_imprecise == is_too_imprecise);
+    warnings_seen += is_too_imprecise;
   } else {
     CHECK(record.kind == stakeout_Record_finished);
     check_stake(record.finished, model, target);
@@ -332,7 +340,7 @@ int main(void) {
     arrivals += walk_around(target);
   }
 
-  CHECK(arrivals > 10000 && passes_seen > 10000 && fails_seen > 10000);
+  CHECK(arrivals > 10000 && passes_seen > 10000 && fails_seen > 10000 && warnings_seen > 10000);
   go_round_compass(target.zone);
   CHECK(heap_calls == 0);
 

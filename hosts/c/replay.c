@@ -109,8 +109,9 @@ static void show_record(const Controller *controller) {
   if (record.kind == stakeout_Record_measuring) {
     stakeout_Progress progress = record.measuring;
     printf("stake: measuring %" PRId64 " of %" PRId64 "  skipped %" PRId64 "  restarts %" PRId64
-           "\n",
-           progress.fixes_taken, progress.fix_count, progress.skipped, progress.restarts);
+           "%s\n",
+           progress.fixes_taken, progress.fix_count, progress.skipped, progress.restarts,
+           progress.is_too_imprecise ? "  too imprecise to pass" : "");
     return;
   }
 

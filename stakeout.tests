@@ -253,12 +253,12 @@ test "a fix a fraction of a millimetre outside a narrower tolerance doesn't coun
   expect stakeout.stand([0]) == word
 }
 
-test "undoing a narrower tolerance restores the run" {
+test "undoing a narrower tolerance doesn't bring back the fixes that it took out" {
   var stakeout = Stakeout.load(target)
   _ = stakeout.stand([25, 25])
   stakeout.set_tolerance(3)
   stakeout.set_tolerance(30)
-  expect stakeout.stand([25]) == "arrived"
+  expect stakeout.stand([25, 25, 25]) == "settling settling arrived"
 }
 
 test "a wider tolerance doesn't bring back a fix that didn't count, or those before it" {

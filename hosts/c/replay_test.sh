@@ -343,6 +343,24 @@ check_arrivals "fix 50003 50004 0 12; tolerance 20; fix 50003 50004 - 15; fix 50
 check_arrivals "corner 50000 50000 3000 2; fix 52000 50000 - 12; tolerance 30
   fix 50003 50004 - 12; fix 50003 50004 - 12" "settling settling ARRIVED"
 
+# A wider tolerance doesn't bring that fix back, even if no other has come in between.
+check_arrivals "corner 50000 50000 3000 3; fix 52000 50000 - 10; tolerance 30; fix 50000 50000 - 10
+  tolerance 3000; fix 50000 50000 - 10; fix 50000 50000 - 10" "settling settling settling ARRIVED"
+lines="tolerance 30; fix 50003 50004 900 12; fix 50003 50004 900 12"
+check_arrivals "fix 50003 50004 - 12; tolerance 16; $lines" "settling settling ARRIVED"
+check_arrivals "fix 50003 50004 - 12; tolerance 17; $lines" "settling ARRIVED ARRIVED"
+
+# Prints this many fixes, which get a millimetre nearer each time, and end 1 mm from the corner.
+approach() { seq -f "fix %.0f 50000 - 10" $((50000 + $1)) -1 50001; }
+
+# Takes a count and a word.
+repeat() { yes "$2" 2>/dev/null | head -n "$1" | paste -s -d ' '; }
+
+# Just 30 of these 40 fixes stay in the run.
+check_arrivals "corner 50000 50000 3000 32; $(approach 40); tolerance 40; tolerance 3000
+  fix 50000 50000 - 10; fix 50000 50000 - 10" \
+  "$(repeat 31 settling) $(repeat 9 ARRIVED) settling ARRIVED"
+
 # It may be 0 or the largest number, and lasts until a corner is loaded.
 check_arrivals "tolerance 0; fix 50000 50000 - 0; fix 50000 50000 - 0; tolerance $most
   fix 0 0 - 1000; corner 50000 50000 30 2; fix 0 0 - 1000" "settling ARRIVED ARRIVED seeking"

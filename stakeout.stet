@@ -169,8 +169,11 @@ export fn Stakeout.set_tolerance(edit self, tolerance_mm: Int) fails BadTarget {
   // A refusal changes nothing, and nor does the tolerance that's already in force.
   claim if fails or tolerance_mm == (old @target).tolerance_mm { identical(self, old self) }
 
-  // A wider tolerance never sets a walker back.
-  claim if tolerance_mm > (old @target).tolerance_mm { @streak >= old @streak }
+  // A wider tolerance leaves the count as it is.
+  claim if tolerance_mm > (old @target).tolerance_mm { @streak == old @streak }
+
+  // No tolerance brings back a fix that has stopped counting.
+  claim @streak <= old @streak
 
   if tolerance_mm < 0 { fail :negative_tolerance }
 

@@ -305,22 +305,24 @@ test "through changes of tolerance, arrival agrees with a model that keeps every
 ) {
   var stakeout = Stakeout.load(Target { ..target, fixes_needed }), tolerance_mm = 30
 
-  // Each fix's precision, and whether it counted when it came.
-  var sent = List<(Int, Bool)>()
+  // The precision of each fix in the run.
+  var run = List<Int>()
   for step in steps {
     match step {
       :tolerance(next) if next < 0 => expect stakeout.set_tolerance(next) fails :negative_tolerance
       :tolerance(next) => {
         stakeout.set_tolerance(next)
         tolerance_mm = next
+        if run.find_last_where(precision => precision > next) is some(at) {
+          run.remove_range(0, at + 1)
+        }
       }
       :fixes(precisions) => for precision in precisions {
-        sent.push((precision, 0 <= precision <= tolerance_mm))
-        good_count = sent.last_items(fixes_needed).count(fix => fix.1 and fix.0 <= tolerance_mm)
+        if 0 <= precision <= tolerance_mm { run.push(precision) } else { run.clear() }
         expect stakeout.stand([precision])
           == if precision < 0 {
             "refused"
-          } else if good_count == fixes_needed {
+          } else if run.size >= fixes_needed {
             "arrived"
           } else if precision <= tolerance_mm {
             "settling"

@@ -242,14 +242,13 @@ static bool is_good(stakeout_Fix fix, stakeout_Target target) {
                    target.tolerance_mm - fix.precision_mm);
 }
 
-// Takes the latest fixes in a row that were good when they came.
-static bool has_arrived(const stakeout_Fix run[], long count, stakeout_Target target) {
-  if (count < target.fixes_needed) return false;
-  for (long i = count - target.fixes_needed; i < count; i++) {
-    if (!is_good(run[i], target)) return false;
-  }
-
-  return true;
+// Takes the latest fix that's outside the tolerance out of a run, with all before it. Returns how
+// many are left.
+static long cut_run(stakeout_Fix run[], long count, stakeout_Target target) {
+  long first = count;
+  while (first > 0 && is_good(run[first - 1], target)) first--;
+  memmove(run, run + first, (count - first) * sizeof *run);
+  return count - first;
 }
 
 // Returns how many of the fixes were arrivals.
@@ -267,6 +266,7 @@ static long walk_around(stakeout_Target target) {
       int64_t next = scatter(30, 31);
       change_tolerance(&twin, target.tolerance_mm, next);
       target.tolerance_mm = change_tolerance(&loaded.ok, target.tolerance_mm, next);
+      in_a_row = cut_run(run, in_a_row, target);
       check_record(stakeout_Stakeout_record(&loaded.ok), &model, target);
     }
 
@@ -295,7 +295,7 @@ static long walk_around(stakeout_Target target) {
     run[in_a_row] = fix;
     in_a_row = is_good(fix, target) ? in_a_row + 1 : 0;
     CHECK((answer.ok.arrival == stakeout_Arrival_seeking) == (in_a_row == 0));
-    CHECK((answer.ok.arrival == stakeout_Arrival_arrived) == has_arrived(run, in_a_row, target));
+    CHECK((answer.ok.arrival == stakeout_Arrival_arrived) == (in_a_row >= target.fixes_needed));
     arrivals += answer.ok.arrival == stakeout_Arrival_arrived;
   }
 

@@ -296,6 +296,18 @@ test "after a run too long to keep, the fixes since a narrower tolerance all cou
   expect stakeout.stand([0, 0]) == "settling arrived"
 }
 
+test "a fix that has left the run can't cost an arrival later" {
+  var stakeout = Stakeout.load(Target { ..target, tolerance_mm: 3000, fixes_needed: 60 })
+  _ = stakeout.stand([2010])
+  stakeout.set_tolerance(150)
+  expect stakeout.stand(List.filled_by(60, i => 70 - i)).ends_with("settling arrived")
+
+  for tolerance_mm in [149, 70] {
+    stakeout.set_tolerance(tolerance_mm)
+    expect stakeout.stand([10]) == "arrived"
+  }
+}
+
 type Tolerance = Int where -1 <= it <= 24
 type Step = fixes(List<Precision>) | tolerance(Tolerance)
 

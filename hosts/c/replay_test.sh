@@ -361,6 +361,14 @@ check_arrivals "corner 50000 50000 3000 32; $(approach 40); tolerance 40; tolera
   fix 50000 50000 - 10; fix 50000 50000 - 10" \
   "$(repeat 31 settling) $(repeat 9 ARRIVED) settling ARRIVED"
 
+# An arrival lasts through tolerances that its whole run is within, whatever came before that run.
+lines="corner 50000 50000 3000 60; fix 52000 50000 - 10; tolerance 150; $(approach 60)
+  tolerance 149"
+check_arrivals "$lines; $(yes "fix 50000 50000 - 10" 2>/dev/null | head -n 27)" \
+  "$(repeat 60 settling) $(repeat 28 ARRIVED)"
+check_arrivals "$lines; fix 50000 50000 - 10; tolerance 70; fix 50000 50000 - 10" \
+  "$(repeat 60 settling) $(repeat 3 ARRIVED)"
+
 # It may be 0 or the largest number, and lasts until a corner is loaded.
 check_arrivals "tolerance 0; fix 50000 50000 - 0; fix 50000 50000 - 0; tolerance $most
   fix 0 0 - 1000; corner 50000 50000 30 2; fix 0 0 - 1000" "settling ARRIVED ARRIVED seeking"

@@ -175,6 +175,11 @@ export fn Stakeout.set_tolerance(edit self, tolerance_mm: Int) fails BadTarget {
   // No tolerance brings back a fix that has stopped counting.
   claim @streak <= old @streak
 
+  // One that the whole run is within leaves the count as it is, however many fixes are needed.
+  claim if ends_with_good_fixes(old @fixes, good_count(old @fixes, old @target), @target) {
+    @streak == old @streak
+  }
+
   if tolerance_mm < 0 { fail :negative_tolerance }
 
   // A long run may know of fewer good fixes than the streak has counted.

@@ -345,3 +345,48 @@ test "through changes of tolerance, arrival agrees with a model that keeps every
     }
   }
 }
+
+// The count as a surveyor would find it, by standing on the corner until they arrive. That takes at
+// least one fix, so it stops at one short of `fixes_needed`.
+fn Stakeout.count_shown(self) -> Int {
+  var trial = copy self, count = @target.fixes_needed - 1
+  while trial.guide(fix_at(0, 0)).arrival != :arrived { count -= 1 }
+  count
+}
+
+// Each leg is a steady approach, which may be too long to keep, and then two new tolerances. Those
+// are given by how much wider they are than the leg's worst fix, so that they fall on both sides.
+type Nearest = Int where 0 <= it <= 60
+type Length = Int where 0 <= it <= 60
+type Margin = Int where -30 <= it <= 60
+type ManyFixes = Int where 30 <= it <= 100
+
+test "however many fixes are needed, a count only falls when a fix is taken out of the run" (
+  legs: List<(Nearest, Length, Margin, Margin)>,
+  fixes_needed: ManyFixes,
+) {
+  var tolerance_mm = 120
+  var stakeout = Stakeout.load(Target { ..target, tolerance_mm, fixes_needed })
+
+  // The precision of each fix in the run.
+  var run = List<Int>()
+  for (nearest, length, first, second) in legs {
+    approach = List.filled_by(length, i => nearest + length - i)
+    _ = stakeout.stand(approach)
+    for precision in approach {
+      if precision <= tolerance_mm { run.push(precision) } else { run.clear() }
+    }
+
+    for margin in [first, second] {
+      before = stakeout.count_shown()
+      tolerance_mm = max(nearest + length + margin, 0)
+      stakeout.set_tolerance(tolerance_mm)
+      if run.find_last_where(precision => precision > tolerance_mm) is some(at) {
+        run.remove_range(0, at + 1)
+        expect min(run.size, min(before, 32)) <= stakeout.count_shown() <= min(run.size, before)
+      } else {
+        expect stakeout.count_shown() == before
+      }
+    }
+  }
+}

@@ -1,18 +1,13 @@
 # Notes
 
 ## Open questions
-1. Should a fix that's outside a narrower tolerance still count toward arrival? You asked for the
-   run to carry on, but rule 2 needs several fixes in a row within tolerance. Say that you need 2
-   fixes, get one 2 m off at a mistyped tolerance of 3000 mm, and correct that to 30. If the first
-   still counted, one good fix would be an arrival. I kept rule 2, so that fix shows `settling`, and
-   the next good one arrives. The fixes since the last one that's outside still count.
-2. Do you ever need more than 32 fixes in a row? With no heap, the library can't keep every fix of
-   a run. Above 32, narrowing the tolerance can make arrival late, as the rules below say, and it's
-   never early. Each fix added to that number would cost 16 bytes.
+None.
 
 ## Rules that must always hold
 1. I'm never told that I've arrived while my distance plus the fix's precision exceeds the tolerance.
-2. I'm told that I've arrived when several fixes in a row are within tolerance, and no sooner.
+2. I'm told that I've arrived when several fixes in a row are within tolerance, and no sooner. If I
+   need more than 32, and a narrower tolerance takes a fix out of my run, arrival may be late but
+   never early, and the latest 32 good fixes still count.
 3. The turn faces me toward the corner the short way: more than -180 degrees, and at most 180.
 4. The distance is right anywhere in the zone, with no overflow, and other coordinates are refused.
 5. A call for a fix, to change the tolerance, to begin a measurement or to read its record never
@@ -28,6 +23,8 @@
 13. Changing the tolerance never loses a measurement, or a fix that it holds.
 14. Giving the tolerance that I already have changes nothing.
 15. A result's verdict always agrees with the miss, the precision and the tolerance that it gives.
+16. A fix that has stopped counting toward arrival never counts again.
+17. A new tolerance that my whole run is within never changes my count, however many fixes I need.
 
 ## Other rules
 - The controller gives the zone's limits, and the count of fixes, which is 2 or more.
@@ -47,13 +44,9 @@
   outage.
 - The loaded corner can be given a new tolerance, of 0 or more, at any time. It applies at once,
   until it's changed again or a corner is loaded. A negative one is refused, and changes nothing.
-- A run carries on through a change of tolerance. A fix counts toward arrival while it's within
-  both the tolerance that it came under and the one in force. So a wider tolerance doesn't bring
-  back a fix that didn't count when it came, but undoing a narrower one restores the run.
-- If more than 32 fixes are needed, and a narrower tolerance leaves out a fix of the run, some later
-  ones may not count either. That only happens if the run has at some point had 34 fixes that were
-  each worse than all the later ones, as on a long, steady approach. Of the good fixes at its end,
-  the latest 32 always count, and so do all those since the last change.
+- Rule 2's late arrival only happens if the run has at some point had 34 fixes that were each worse
+  than all the later ones, as on a long, steady approach. It can then undo an arrival, even if the
+  fix that's taken out is older than all those that I need. Every fix after that change counts.
 - A loaded corner that C has zeroed or overwritten isn't checked, and has no checksum.
 - A heading of 3600 is north. Headings have to be from grid north, and not magnetic or true north.
 - The controller can say that a fix has no heading, but not by a number: -1 and 3601 are out of

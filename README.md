@@ -209,11 +209,12 @@ int main(void) {
 }
 ```
 
-- The run toward arrival carries on. But a fix only counts while it's within the tolerance in force,
-  so after a narrower one, the count is of the fixes since the last that's outside it. A wider one
-  doesn't bring back a fix that didn't count when it came.
-- If `fixes_needed` is over 32, and a narrower tolerance leaves out a fix of the run, arrival may
-  come late, since the library can't keep every fix. It's never early.
+- A narrower tolerance takes the latest fix that's outside it out of the run toward arrival, with
+  all before it, at once and for good. A wider one leaves the count exactly as it is, and so does
+  any that the whole run is within.
+- The count is exact up to 32, since the library can't keep every fix. If `fixes_needed` is more,
+  and a narrower tolerance takes a fix out of the run, arrival may be late. It's never early, and
+  the latest 32 good fixes still count.
 - A measurement keeps its fixes and its counts, and later fixes are taken or skipped by the new
   tolerance. The verdict is by the tolerance in force when the record is read. So a result that
   holds a fix whose precision alone exceeds a narrower tolerance is a fail.
@@ -230,12 +231,12 @@ arrival off until the next fix, and call `record` again.
 Arrival:
 
 - Arrival is never reported while distance plus stated precision exceeds the tolerance.
-- A fix counts toward arrival if it was accepted, and is within both the tolerance that it came
-  under and the one in force. Arrival is reported only when the last `fixes_needed` fixes since
-  `load` all count.
-- It's always reported then, with one exception. If `fixes_needed` is over 32, and the run has a fix
-  that's outside a narrower tolerance, arrival may be late. Each further narrowing can delay it
-  again, but it's never later than if the corner had been loaded again at the latest change.
+- A fix counts toward arrival if it was accepted, and is within the tolerance that it came under and
+  every one since. Arrival is reported only when the last `fixes_needed` fixes since `load` all
+  count.
+- It's always reported then, with one exception. If `fixes_needed` is over 32, and a narrower
+  tolerance has taken a fix out of the run, arrival may be late. The latest 32 good fixes still
+  count, and so does each one after that change, until another takes a fix out.
 
 Guidance:
 
@@ -265,8 +266,9 @@ Changing the tolerance:
 
 - The corner, the zone, `fixes_needed`, and a measurement's fixes and counts stay as they were.
   Later fixes and verdicts go by the new tolerance.
-- A wider tolerance never lowers the count toward arrival, and giving the one that's already in
-  force changes nothing.
+- No change raises the count toward arrival, so a fix that has stopped counting never counts again.
+- A wider tolerance leaves the count as it is. So does any that the whole run is within, however
+  many fixes are needed. Giving the one that's already in force changes nothing.
 
 These are the only reasons for a refusal, and the first that applies is given:
 
@@ -297,7 +299,7 @@ No call allocates, frees or panics, whatever numbers it's given, and each always
 
 - That bearings agree with `atan2`, both Stet's and C's. Those sines and cosines are checked against
   C's too, a hundred-millionth of a degree each side of all 3600 edges between bearings.
-- That more than the latest 32 fixes of a run usually still count, where a narrower tolerance leaves
+- That more than the latest 32 fixes of a run usually still count, where a narrower tolerance takes
   out an earlier one.
 - The built library as C sees it. test/hosts.sh makes a release, runs the three whole programs
   above, and checks a million random fixes, with and without headings, and the record after each,

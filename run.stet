@@ -1,6 +1,8 @@
-// Remembers a run of fixes in a fixed space, so that it can be judged again by another tolerance.
+// Remembers a run of fixes in a fixed space, so that a narrower tolerance can cut it short.
 //
 // A fix's reach is its distance plus its precision, which is the least tolerance that it's within.
+
+part proofs/run
 
 // A run can always tell whether this many of its latest fixes are within a tolerance.
 const max_exact_count = 32
@@ -13,16 +15,23 @@ data Peak { reach_mm: Int, later_fixes: Int }
 
 // Its counts stop at the largest Int, which is as many fixes as any corner can need.
 pub type Run {
-  fix_count: Int = 0,
+  // How many of its latest fixes count. A cut may leave that short of them all, but not below 32.
+  pub readonly fix_count: Int = 0,
   // The first `peak_count` are in use. The oldest comes first, and so reaches farthest.
   peaks: [Peak; max_peaks] = [Peak { reach_mm: 0, later_fixes: 0 }; max_peaks],
   peak_count: Int = 0,
   // The reach of every fix in the run. Only proofs have this.
   pub readonly reaches: ProofOnly<List<Int>> = proof_only([]),
 }
-  claim 0 <= @peak_count <= max_peaks and @fix_count == min(@reaches.size, Int.max_value())
+  claim 0 <= @peak_count <= max_peaks
+  claim min(@reaches.size, max_exact_count) <= @fix_count <= @reaches.size
   claim are_in_order(@peaks[..@peak_count])
-  claim every tolerance_mm: Int { give_count(@peaks[..@peak_count], @reaches, tolerance_mm) }
+  claim every peak in @peaks[..@peak_count] {
+    peak.later_fixes <= @fix_count and is_peak_of(peak.reach_mm, @reaches)
+  }
+  claim every tolerance_mm: Int {
+    give_count(@peaks[..@peak_count], @fix_count, @reaches, tolerance_mm)
+  }
 
 pub fn Run.new() -> Run {
   claim result.reaches.is_empty()
@@ -40,6 +49,7 @@ pub fn Run.clear(edit self) {
 
 pub fn Run.add(edit self, reach_mm: Int) {
   claim @reaches == old @reaches + [reach_mm]
+  claim @fix_count == min(old @fix_count + 1, Int.max_value())
 
   // The peaks that reach no farther than this fix stop being peaks.
   var kept = @peak_count
@@ -69,14 +79,18 @@ fn add_later_fix(edit peaks: [Peak]) {
   for edit peak in peaks { peak.later_fixes = peak.later_fixes.saturating_add(1) }
 }
 
-// How many of the latest fixes, in a row, are known to be within a tolerance.
-pub fn Run.count_within(self, tolerance_mm: Int) -> Int {
-  spec count = true_count(@reaches, tolerance_mm)
-  claim min(count, max_exact_count) <= result <= count
-  claim if count == @reaches.size { result == min(count, Int.max_value()) }
+// Takes the latest fix that's outside a tolerance out of the run, with all before it.
+pub fn Run.cut(edit self, tolerance_mm: Int) {
+  claim @reaches == kept_by(old @reaches, tolerance_mm) and @fix_count <= old @fix_count
+  claim if @reaches.size == (old @reaches).size { @fix_count == old @fix_count }
 
-  outside = @peaks[..@peak_count].last_where(peak => peak.reach_mm > tolerance_mm)
-  outside?.later_fixes else @fix_count
+  proof cut_limits_counts(@reaches, tolerance_mm)
+  @reaches = proof_only(kept_by(@reaches, tolerance_mm))
+  at = @peaks[..@peak_count].find_last_where(peak => peak.reach_mm > tolerance_mm) else return
+  proof wider_counts_no_fewer(old @reaches, tolerance_mm, @peaks[at].reach_mm - 1)
+  @fix_count = @peaks[at].later_fixes
+  @peak_count -= at + 1
+  @peaks.copy_items(from: at + 1, to: 0, n: @peak_count)
 }
 
 // The claims' terms follow.
@@ -90,6 +104,15 @@ pub spec fn true_count(reaches: [Int], tolerance_mm: Int) -> Int {
   if last > tolerance_mm { 0 } else { true_count(reaches[..reaches.size - 1], tolerance_mm) + 1 }
 }
 
+pub spec fn kept_by(reaches: [Int], tolerance_mm: Int) -> [Int] {
+  reaches[reaches.size - true_count(reaches, tolerance_mm)..]
+}
+
+// Whether a fix has this reach, and every later one has no more.
+spec fn is_peak_of(reach_mm: Int, reaches: [Int]) -> Bool {
+  true_count(reaches, reach_mm - 1) < true_count(reaches, reach_mm)
+}
+
 // Each peak reaches farther than the later ones, and its later fixes include them and theirs.
 spec fn are_in_order(peaks: [Peak]) -> Bool {
   every i in 0..peaks.size {
@@ -100,11 +123,11 @@ spec fn are_in_order(peaks: [Peak]) -> Bool {
 }
 
 // The last peak that's outside the tolerance gives the count. Only the oldest may give too few.
-spec fn give_count(peaks: [Peak], reaches: [Int], tolerance_mm: Int) -> Bool {
+spec fn give_count(peaks: [Peak], fix_count: Int, reaches: [Int], tolerance_mm: Int) -> Bool {
   count = true_count(reaches, tolerance_mm)
-  if peaks.is_empty() or peaks[0].reach_mm <= tolerance_mm { return count == reaches.size }
+  if peaks.is_empty() or peaks[0].reach_mm <= tolerance_mm { return fix_count <= count }
 
-  count < reaches.size and every i in 0..peaks.size {
+  every i in 0..peaks.size {
     is_outside = peaks[i].reach_mm > tolerance_mm
     if is_outside and (i == peaks.size - 1 or peaks[i + 1].reach_mm <= tolerance_mm) {
       peaks[i].later_fixes == min(count, Int.max_value())

@@ -4,6 +4,13 @@ fn run_of(reaches: [Int]) -> Run {
   run
 }
 
+// The count that a cut at this tolerance would leave.
+fn Run.count_within(self, tolerance_mm: Int) -> Int {
+  var trial = copy self
+  trial.cut(tolerance_mm)
+  trial.fix_count
+}
+
 // The reaches of a walker who gets a millimetre nearer with each fix, and ends at 1.
 fn approach(fix_count: Int) -> List<Int> { List.filled_by(fix_count, i => fix_count - i) }
 
@@ -20,6 +27,13 @@ test "a cleared run counts none of its earlier fixes" {
 
   run.add(5)
   expect run.count_within(each(5, 10, 25)) == 1
+}
+
+test "a run that was cut carries on, and can be cut again" {
+  var run = run_of([10, 25, 12, 20, 15])
+  run.cut(20)
+  run.add(5)
+  expect [4, 5, 15, 20, 25].map(tolerance_mm => run.count_within(tolerance_mm)) == [0, 1, 2, 4, 4]
 }
 
 test "a long approach keeps its latest 32 fixes, and its worst" {

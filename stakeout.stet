@@ -12,7 +12,7 @@ import ./average { Sample, is_mean }
 import ./direction { Bearing, Offset, Turn, full_turn, is_nearest_bearing }
 import ./grid { GridPoint, Point, Zone, is_within }
 import ./measurement { BadPlan, Measurement, Plan, Record, is_record_of, is_steady }
-import ./run { Run, true_count }
+import ./run { Run, cut_limits_counts, kept_by, true_count, wider_counts_no_fewer }
 
 // A corner to stake out.
 pub data Target {
@@ -65,8 +65,8 @@ fn FixWithoutHeading.as_any(self) -> AnyFix {
   AnyFix { position: @position, heading_tenths: none, precision_mm: @precision_mm }
 }
 
-// A fix, and the tolerance that it came under.
-data SentFix { fix: AnyFix, tolerance_mm: Int }
+// A fix, the tolerance that it came under, and the narrowest that has been in force since then.
+data SentFix { fix: AnyFix, tolerance_mm: Int, narrowest_mm: Int }
 
 // If several of these apply, the first is given.
 pub type BadFix = outside_zone | heading_out_of_range | negative_precision
@@ -104,19 +104,18 @@ pub data GuidanceWithoutTurn {
 // A loaded corner. It owns no memory, so C can keep it anywhere and needn't free it.
 pub type Stakeout {
   target: Target,
-  // The latest fixes in a row that were each within the tolerance that they came under.
+  // The latest fixes in a row that have each been within every tolerance since they came.
   run: Run = Run.new(),
-  // How many of the latest of those are known to be within the tolerance in force. It stops
-  // counting at `fixes_needed`.
-  streak: Int = 0,
   measurement: Measurement? = none,
   // Every fix since the corner was loaded, even the refused ones. Only proofs have this.
   fixes: ProofOnly<List<SentFix>> = proof_only([]),
 }
   claim is_loadable(@target)
-  claim 0 <= @streak <= @target.fixes_needed and ends_with_good_fixes(@fixes, @streak, @target)
-  claim is_streak_of(@streak, @run.reaches, @target)
+  claim every sent in @fixes { sent.narrowest_mm <= sent.tolerance_mm }
+  claim ends_with_good_fixes(@fixes, @run.fix_count, @target)
   claim is_run_of(@run.reaches, @fixes, @target)
+    and @run.reaches.size == good_count(@fixes, @target)
+  claim @run.fix_count == min(@run.reaches.size, Int.max_value()) or was_cut(@fixes, @target)
 
 // Call this again to change corners, or to start counting fixes afresh. It has no measurement yet.
 export fn Stakeout.load(target: Target) -> Stakeout fails BadTarget {
@@ -150,9 +149,9 @@ fn target_problem(target: Target) -> BadTarget? {
   none
 }
 
-// Gives the loaded corner a new tolerance, and keeps any measurement. The run of fixes carries on,
-// but one that's outside the tolerance in force doesn't count toward arrival, nor do those before
-// it. A refusal changes nothing.
+// Gives the loaded corner a new tolerance, and keeps any measurement. A narrower one takes the
+// latest fix that's outside it out of the run, with all before it, for good. A wider one leaves the
+// count as it is. A refusal changes nothing.
 export fn Stakeout.set_tolerance(edit self, tolerance_mm: Int) fails BadTarget {
   claim never allocates
   claim never frees
@@ -163,31 +162,45 @@ export fn Stakeout.set_tolerance(edit self, tolerance_mm: Int) fails BadTarget {
     succeeds and @target == (old @target).with_tolerance(tolerance_mm)
   }
 
-  // No measurement is lost, nor any fix that it holds, and the fixes that were sent still stand.
-  claim identical(@measurement, old @measurement) and @fixes == old @fixes
+  // No measurement is lost, nor any fix that it holds.
+  claim identical(@measurement, old @measurement)
+
+  // The fixes that were sent still stand, and from now on have to be within a narrower tolerance.
+  claim if 0 <= tolerance_mm < (old @target).tolerance_mm {
+    @fixes == narrowed(old @fixes, tolerance_mm)
+  } else {
+    @fixes == old @fixes
+  }
 
   // A refusal changes nothing, and nor does the tolerance that's already in force.
   claim if fails or tolerance_mm == (old @target).tolerance_mm { identical(self, old self) }
 
   // A wider tolerance leaves the count as it is.
-  claim if tolerance_mm > (old @target).tolerance_mm { @streak == old @streak }
+  claim if tolerance_mm > (old @target).tolerance_mm { @run.fix_count == (old @run).fix_count }
 
   // No tolerance brings back a fix that has stopped counting.
-  claim @streak <= old @streak
+  claim @run.fix_count <= (old @run).fix_count
 
-  // One that the whole run is within leaves the count as it is, however many fixes are needed.
+  // The count is exact up to 32, and never includes a fix that's out of the run.
+  claim min(good_count(@fixes, @target), 32) <= @run.fix_count <= good_count(@fixes, @target)
+
+  // A tolerance that the whole run is within leaves the count as it is, however long the run is.
   claim if ends_with_good_fixes(old @fixes, good_count(old @fixes, old @target), @target) {
-    @streak == old @streak
+    @run.fix_count == (old @run).fix_count
   }
 
   if tolerance_mm < 0 { fail :negative_tolerance }
 
-  // A long run may know of fewer good fixes than the streak has counted.
-  known = min(@run.count_within(tolerance_mm), @target.fixes_needed)
+  proof if tolerance_mm < @target.tolerance_mm {
+    run_is_cut(@run.reaches, @fixes, tolerance_mm, @target)
+    cut_is_seen(@fixes, tolerance_mm, @target)
+  } else {
+    wider_counts_no_fewer(@run.reaches, @target.tolerance_mm, tolerance_mm)
+  }
+
   if tolerance_mm < @target.tolerance_mm {
-    @streak = known
-  } else if tolerance_mm > @target.tolerance_mm {
-    @streak = max(@streak, known)
+    @run.cut(tolerance_mm)
+    @fixes = proof_only(narrowed(@fixes, tolerance_mm))
   }
 
   @target.tolerance_mm = tolerance_mm
@@ -222,16 +235,15 @@ export fn Stakeout.guide(edit self, fix: Fix) -> Guidance fails BadFix {
     ends_with_good_fixes(@fixes, @target.fixes_needed, @target)
   }
 
-  // It can only be late if over 32 fixes are needed, and a narrower tolerance cuts into the run.
+  // It can only be late if over 32 fixes are needed, and a narrower tolerance has cut the run.
   claim if succeeds and ends_with_good_fixes(@fixes, @target.fixes_needed, @target) {
-    result.arrival is :arrived
-      or (@target.fixes_needed > 32 and leaves_out_fix_of_run(@fixes, @target))
+    result.arrival is :arrived or (@target.fixes_needed > 32 and was_cut(@fixes, @target))
   }
 
   // Even then each good fix counts, so it's no later than if the corner had been loaded again.
   claim if succeeds and is_good(fix.as_any(), @target) {
-    @streak == min(old @streak + 1, @target.fixes_needed)
-      and (result.arrival is :arrived) == (@streak == @target.fixes_needed)
+    @run.fix_count == min((old @run).fix_count + 1, Int.max_value())
+      and (result.arrival is :arrived) == (@run.fix_count >= @target.fixes_needed)
   }
 
   claim if succeeds {
@@ -319,16 +331,15 @@ export fn Stakeout.guide_without_heading(edit self, fix: FixWithoutHeading) -> G
     ends_with_good_fixes(@fixes, @target.fixes_needed, @target)
   }
 
-  // It can only be late if over 32 fixes are needed, and a narrower tolerance cuts into the run.
+  // It can only be late if over 32 fixes are needed, and a narrower tolerance has cut the run.
   claim if succeeds and ends_with_good_fixes(@fixes, @target.fixes_needed, @target) {
-    result.arrival is :arrived
-      or (@target.fixes_needed > 32 and leaves_out_fix_of_run(@fixes, @target))
+    result.arrival is :arrived or (@target.fixes_needed > 32 and was_cut(@fixes, @target))
   }
 
   // Even then each good fix counts, so it's no later than if the corner had been loaded again.
   claim if succeeds and is_good(fix.as_any(), @target) {
-    @streak == min(old @streak + 1, @target.fixes_needed)
-      and (result.arrival is :arrived) == (@streak == @target.fixes_needed)
+    @run.fix_count == min((old @run).fix_count + 1, Int.max_value())
+      and (result.arrival is :arrived) == (@run.fix_count >= @target.fixes_needed)
   }
 
   // There's a bearing everywhere but exactly on the corner.
@@ -406,20 +417,17 @@ fn Stakeout.follow(edit self, fix: AnyFix) -> GuidanceWithoutTurn {
 
   if fix_problem(fix, @target.zone) is some(problem) {
     @run.clear()
-    @streak = 0
     fail problem
   }
 
   distance_mm = grid.distance_mm(fix.position, @target.corner)
   if distance_mm > @target.tolerance_mm - fix.precision_mm {
     @run.clear()
-    @streak = 0
   } else {
     proof run_grows(@run.reaches, old @fixes, fix, distance_mm, @target)
     prove still_counts(fix.sent_to(@target), @target)
-    prove ends_with_good_fixes(@fixes, @streak + 1, @target)
+    prove ends_with_good_fixes(@fixes, @run.fix_count + 1, @target)
     @run.add(reach_mm: distance_mm + fix.precision_mm)
-    if @streak < @target.fixes_needed { @streak += 1 }
   }
 
   offset_m = direction.offset_m(fix.position, @target.corner)
@@ -427,7 +435,7 @@ fn Stakeout.follow(edit self, fix: AnyFix) -> GuidanceWithoutTurn {
     distance_mm,
     bearing_tenths: offset_m.bearing(),
     offset_m,
-    arrival: arrival(@streak, @target.fixes_needed),
+    arrival: arrival(@run.fix_count, @target.fixes_needed),
   }
 }
 
@@ -450,8 +458,8 @@ fn sample_of(fix: AnyFix, target: Target) -> Sample? {
   Sample { position: fix.position, precision_mm: fix.precision_mm }
 }
 
-fn arrival(streak: Int, fixes_needed: Int) -> Arrival {
-  if streak == 0 { :seeking } else if streak < fixes_needed { :settling } else { :arrived }
+fn arrival(fix_count: Int, fixes_needed: Int) -> Arrival {
+  if fix_count == 0 { :seeking } else if fix_count < fixes_needed { :settling } else { :arrived }
 }
 
 // This is here to be proved. Two walks have got equally far, whichever of their fixes had headings.
@@ -554,12 +562,18 @@ spec fn is_good(fix: AnyFix, target: Target) -> Bool {
 spec fn Target.with_tolerance(self, tolerance_mm: Int) -> Target { Target { ..self, tolerance_mm } }
 
 spec fn AnyFix.sent_to(self, target: Target) -> SentFix {
-  SentFix { fix: self, tolerance_mm: target.tolerance_mm }
+  SentFix { fix: self, tolerance_mm: target.tolerance_mm, narrowest_mm: target.tolerance_mm }
 }
 
-// A fix has to be good by the tolerance in force, and to have been good when it came.
+spec fn narrowed(fixes: [SentFix], tolerance_mm: Int) -> [SentFix] {
+  require tolerance_mm >= 0
+
+  fixes.map(sent => SentFix { ..sent, narrowest_mm: min(sent.narrowest_mm, tolerance_mm) })
+}
+
+// A fix has to be good by the tolerance in force, and by every other since it came.
 spec fn still_counts(sent: SentFix, target: Target) -> Bool {
-  is_good(sent.fix, target) and is_good(sent.fix, target.with_tolerance(sent.tolerance_mm))
+  is_good(sent.fix, target) and is_good(sent.fix, target.with_tolerance(sent.narrowest_mm))
 }
 
 spec fn ends_with_good_fixes(fixes: [SentFix], count: Int, target: Target) -> Bool {
@@ -575,14 +589,18 @@ spec fn good_count(fixes: [SentFix], target: Target) -> Int {
   if still_counts(last, target) { good_count(fixes[..fixes.size - 1], target) + 1 } else { 0 }
 }
 
-// Whether a fix of the current run is outside the tolerance in force.
-spec fn leaves_out_fix_of_run(fixes: [SentFix], target: Target) -> Bool {
+// Whether the run begins where a narrower tolerance took a fix out of it. That fix was good when it
+// came, so it wasn't a bad one that broke the run.
+spec fn was_cut(fixes: [SentFix], target: Target) -> Bool {
   // That can't happen until the tolerance has been narrowed.
   claim if result {
-    any sent in fixes { sent.tolerance_mm > target.tolerance_mm }
+    any sent in fixes {
+      sent.tolerance_mm > min(sent.narrowest_mm, target.tolerance_mm)
+    }
   }
 
-  good_count(fixes, target) < good_count(fixes, target.with_tolerance(Int.max_value()))
+  before = fixes.get(fixes.size - 1 - good_count(fixes, target)) else return false
+  is_good(before.fix, target.with_tolerance(before.tolerance_mm))
 }
 
 // Whether these are the reaches of the run that the fixes end with, whatever tolerance judges it.
@@ -592,14 +610,8 @@ spec fn is_run_of(reaches: [Int], fixes: [SentFix], target: Target) -> Bool {
   }
 }
 
-// A streak can only be short if it's at least 32, and a fix of the run is outside the tolerance.
-spec fn is_streak_of(streak: Int, reaches: [Int], target: Target) -> Bool {
-  count = true_count(reaches, target.tolerance_mm)
-  streak == min(count, target.fixes_needed) or 32 <= streak <= count < reaches.size
-}
-
 spec fn has_got_as_far(one: Stakeout, other: Stakeout) -> Bool {
-  one.target == other.target and one.streak == other.streak and identical(one.run, other.run)
+  one.target == other.target and identical(one.run, other.run)
 }
 
 // Whether a measurement, if there is one, was sent just this fix, and was told to skip it exactly

@@ -19,3 +19,64 @@ proof fn run_grows(
       == (distance_mm + fix.precision_mm <= tolerance_mm)
   }
 }
+
+proof fn narrowing_limits_count(fixes: [SentFix], cut_mm: Int, tolerance_mm: Int, target: Target) {
+  require cut_mm >= 0
+  claim good_count(narrowed(fixes, cut_mm), target.with_tolerance(tolerance_mm))
+    == good_count(fixes, target.with_tolerance(min(tolerance_mm, cut_mm)))
+
+  if not fixes.is_empty() {
+    last = fixes.size - 1
+    narrowing_limits_count(fixes[..last], cut_mm, tolerance_mm, target)
+    good_by_both(fixes[last].fix, tolerance_mm, cut_mm, target)
+    good_by_both(fixes[last].fix, fixes[last].narrowest_mm, cut_mm, target)
+    prove narrowed(fixes, cut_mm)[..last] == narrowed(fixes[..last], cut_mm)
+    prove still_counts(narrowed(fixes, cut_mm)[last], target.with_tolerance(tolerance_mm))
+      == still_counts(fixes[last], target.with_tolerance(min(tolerance_mm, cut_mm)))
+  }
+}
+
+proof fn run_is_cut(reaches: [Int], fixes: [SentFix], cut_mm: Int, target: Target) {
+  require is_run_of(reaches, fixes, target) and cut_mm >= 0
+  claim is_run_of(kept_by(reaches, cut_mm), narrowed(fixes, cut_mm), target)
+
+  cut_limits_counts(reaches, cut_mm)
+  prove every tolerance_mm: Int {
+    true_count(kept_by(reaches, cut_mm), tolerance_mm)
+      == good_count(narrowed(fixes, cut_mm), target.with_tolerance(tolerance_mm))
+  } by {
+    narrowing_limits_count(fixes, cut_mm, tolerance_mm, target)
+  }
+}
+
+// Whichever fix the run now stops at was good when it came, unless the run already stopped there.
+proof fn cut_is_seen(fixes: [SentFix], cut_mm: Int, target: Target) {
+  require cut_mm >= 0
+  require every sent in fixes { sent.narrowest_mm <= sent.tolerance_mm }
+
+  spec after = narrowed(fixes, cut_mm)
+  spec count = good_count(after, target.with_tolerance(cut_mm))
+  claim if count < good_count(fixes, target)
+      or (count == good_count(fixes, target) and was_cut(fixes, target)) {
+    was_cut(after, target.with_tolerance(cut_mm))
+  }
+
+  if count < good_count(fixes, target) {
+    sent = fixes[fixes.size - 1 - count]
+    prove still_counts(sent, target)
+    good_by_both(sent.fix, sent.narrowest_mm, sent.tolerance_mm, target)
+  }
+}
+
+proof fn good_by_both(fix: AnyFix, one_mm: Int, other_mm: Int, target: Target) {
+  claim is_good(fix, target.with_tolerance(min(one_mm, other_mm)))
+    == (is_good(fix, target.with_tolerance(one_mm))
+      and is_good(fix, target.with_tolerance(other_mm)))
+
+  square_grows(one_mm - fix.precision_mm, other_mm - fix.precision_mm)
+  square_grows(other_mm - fix.precision_mm, one_mm - fix.precision_mm)
+}
+
+proof fn square_grows(low: Int, high: Int) {
+  claim if 0 <= low <= high { low * low <= high * high }
+}

@@ -87,7 +87,6 @@ pub fn Run.cut(edit self, tolerance_mm: Int) {
   proof cut_limits_counts(@reaches, tolerance_mm)
   @reaches = proof_only(kept_by(@reaches, tolerance_mm))
   at = @peaks[..@peak_count].find_last_where(peak => peak.reach_mm > tolerance_mm) else return
-  proof wider_counts_no_fewer(old @reaches, tolerance_mm, @peaks[at].reach_mm - 1)
   @fix_count = @peaks[at].later_fixes
   @peak_count -= at + 1
   @peaks.copy_items(from: at + 1, to: 0, n: @peak_count)

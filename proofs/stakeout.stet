@@ -31,8 +31,6 @@ proof fn narrowing_limits_count(fixes: [SentFix], cut_mm: Int, tolerance_mm: Int
     good_by_both(fixes[last].fix, tolerance_mm, cut_mm, target)
     good_by_both(fixes[last].fix, fixes[last].narrowest_mm, cut_mm, target)
     prove narrowed(fixes, cut_mm)[..last] == narrowed(fixes[..last], cut_mm)
-    prove still_counts(narrowed(fixes, cut_mm)[last], target.with_tolerance(tolerance_mm))
-      == still_counts(fixes[last], target.with_tolerance(min(tolerance_mm, cut_mm)))
   }
 }
 
@@ -63,7 +61,6 @@ proof fn cut_is_seen(fixes: [SentFix], cut_mm: Int, target: Target) {
 
   if count < good_count(fixes, target) {
     sent = fixes[fixes.size - 1 - count]
-    prove still_counts(sent, target)
     good_by_both(sent.fix, sent.narrowest_mm, sent.tolerance_mm, target)
   }
 }
@@ -74,7 +71,6 @@ proof fn good_by_both(fix: AnyFix, one_mm: Int, other_mm: Int, target: Target) {
       and is_good(fix, target.with_tolerance(other_mm)))
 
   square_grows(one_mm - fix.precision_mm, other_mm - fix.precision_mm)
-  square_grows(other_mm - fix.precision_mm, one_mm - fix.precision_mm)
 }
 
 proof fn square_grows(low: Int, high: Int) {

@@ -1,5 +1,8 @@
 # Reviews
 
+Since these reviews, gaps 1, 7, 9 and 10 have been mended. The owner has confirmed the rule behind
+gap 2, and left the others as they are.
+
 ## 2027-01-07, at f8d8c09
 I found no bug.
 

@@ -110,6 +110,23 @@ check "zone -1000000000000 -1000000000000 1000000000000 1000000000000
 corner 1000000000000 -1000000000000 30 2
 fix -999999999999 999999999998 0 0" 0 "\
 2828427124.745 m  bearing 135.0  right 135.0  north -1999999999.998  east +1999999999.999  seeking"
+check "zone -1000000000000 -1000000000000 1000000000000 1000000000000
+corner 1000000000000 -1000000000000 30 2
+fix -999999999999 999999999998 - 0" 0 "\
+2828427124.745 m  bearing 135.0  no heading   north -1999999999.998  east +1999999999.999  seeking"
+
+# A sign doesn't hide a number, and -0 is a heading.
+check "${start}fix +50003 +50004 -0 +12" 0 "\
+  0.005 m  bearing 216.9  left  143.1  north  -0.004  east  -0.003  settling"
+
+# A zone isn't checked until a corner uses it.
+check "${start}zone 100 100 0 0
+fix 50000 50000 - 10
+fix 50000 50000 - 10
+corner 5 5 30 2" 1 "\
+  0.000 m  bearing     -  no heading   north  +0.000  east  +0.000  settling
+  0.000 m  bearing     -  no heading   north  +0.000  east  +0.000  ARRIVED
+replay: line 6: the zone's limits are invalid"
 
 # A new zone leaves the loaded corner alone, and applies to the next, which has its own tolerance.
 check "$zone
@@ -142,6 +159,16 @@ check "stake 5 5 0 0" 1 "replay: line 1: expected zone, corner, tolerance, fix, 
 for numbers in "0 0 1" "0 0 1 1 1" "0 0 1 1.5" "0 0 1 9223372036854775808"; do
   check "zone $numbers" 1 "replay: line 1: expected a keyword and four whole numbers"
 done
+
+# A line's form is checked before what has to come first.
+for line in "fix 5 5 0" "corner 5 5 30"; do
+  check "$line" 1 "replay: line 1: expected a keyword and four whole numbers"
+done
+
+# An unknown keyword's message depends on what follows it.
+check "${start}Record" 1 "replay: line 3: expected a keyword and four whole numbers"
+check "${start}Measure 2 20 0 0" 1 \
+  "replay: line 3: expected zone, corner, tolerance, fix, measure or record"
 
 # Nothing after a refused corner or a bad line is replayed, or it would lead to the previous corner.
 check_stops() {
@@ -369,6 +396,15 @@ check_arrivals "$lines; $(yes "fix 50000 50000 - 10" 2>/dev/null | head -n 27)" 
 check_arrivals "$lines; fix 50000 50000 - 10; tolerance 70; fix 50000 50000 - 10" \
   "$(repeat 60 settling) $(repeat 3 ARRIVED)"
 
+# This arrival is late, since only 32 of the 40 fixes that stay in the run still count.
+check_arrivals "corner 50000 50000 3000 45; $(approach 50); tolerance 50
+  $(yes "fix 50000 50000 - 10" 2>/dev/null | head -n 13)" \
+  "$(repeat 44 settling) $(repeat 6 ARRIVED) $(repeat 12 settling) ARRIVED"
+
+# The largest count of fixes is accepted.
+check_arrivals "corner 50000 50000 30 $most
+  fix 50000 50000 - 10; fix 50000 50000 - 10; fix 50000 50000 - 10" "settling settling settling"
+
 # It may be 0 or the largest number, and lasts until a corner is loaded.
 check_arrivals "tolerance 0; fix 50000 50000 - 0; fix 50000 50000 - 0; tolerance $most
   fix 0 0 - 1000; corner 50000 50000 30 2; fix 0 0 - 1000" "settling ARRIVED ARRIVED seeking"
@@ -475,6 +511,13 @@ stake: measuring 1 of 3  skipped 0  restarts 0  too imprecise to pass
 stake: measuring 1 of 3  skipped 0  restarts 0
 stake: measuring 1 of 3  skipped 0  restarts 0  too imprecise to pass
 stake: measuring 1 of 3  skipped 1  restarts 1"
+
+# Beginning again ends the warning too.
+lines="measure 3 20; fix 50000 50000 - 25; tolerance 0; record; measure 3 20; record"
+check_arrivals "$lines" "settling"
+check_records "$lines" "\
+stake: measuring 1 of 3  skipped 0  restarts 0  too imprecise to pass
+stake: measuring 0 of 3  skipped 0  restarts 0"
 
 # A run of a million fixes, each better than the last, carries on under a tolerance that they meet.
 {

@@ -3,10 +3,13 @@
 //
 // The exports take plain numbers and fail on bad ones, since a broken `require` or `where` would
 // abort the field controller, just as a panic would.
+//
+// The controller's types come first, then the exports, and then their helpers. The terms that the
+// claims use are in claims/terms.stet, and the rules that compare two walks are beside them.
 
 must not panic
 
-part claims/terms, proofs/stakeout
+part claims/terms, claims/two_walks, proofs/stakeout
 
 import ./average { Sample, is_mean }
 import ./direction { Bearing, Offset, Turn, full_turn, is_nearest_bearing }
@@ -46,23 +49,6 @@ pub data FixWithoutHeading {
   position: Point,
   // The horizontal precision that the receiver states.
   precision_mm: Int,
-}
-
-// A fix of either kind. The exports' claims use `as_any` too, so each has claims of its own.
-data AnyFix { position: Point, heading_tenths: Int?, precision_mm: Int }
-
-fn Fix.as_any(self) -> AnyFix {
-  claim result.position == @position and result.precision_mm == @precision_mm
-  claim result.heading_tenths == @heading_tenths
-
-  AnyFix { position: @position, heading_tenths: @heading_tenths, precision_mm: @precision_mm }
-}
-
-fn FixWithoutHeading.as_any(self) -> AnyFix {
-  claim result.position == @position and result.precision_mm == @precision_mm
-  claim result.heading_tenths is none
-
-  AnyFix { position: @position, heading_tenths: none, precision_mm: @precision_mm }
 }
 
 // If several of these apply, the first is given.
@@ -406,6 +392,23 @@ export fn Stakeout.record(self) -> Record {
   current.record(@target.corner, @target.tolerance_mm)
 }
 
+// A fix of either kind. The exports' claims use `as_any` too, so each has claims of its own.
+data AnyFix { position: Point, heading_tenths: Int?, precision_mm: Int }
+
+fn Fix.as_any(self) -> AnyFix {
+  claim result.position == @position and result.precision_mm == @precision_mm
+  claim result.heading_tenths == @heading_tenths
+
+  AnyFix { position: @position, heading_tenths: @heading_tenths, precision_mm: @precision_mm }
+}
+
+fn FixWithoutHeading.as_any(self) -> AnyFix {
+  claim result.position == @position and result.precision_mm == @precision_mm
+  claim result.heading_tenths is none
+
+  AnyFix { position: @position, heading_tenths: none, precision_mm: @precision_mm }
+}
+
 // Counts a fix toward arrival and any measurement, and works out all that doesn't depend on which
 // way the walker faces.
 fn Stakeout.follow(edit self, fix: AnyFix) -> GuidanceWithoutTurn {
@@ -457,67 +460,4 @@ fn sample_of(fix: AnyFix, target: Target) -> Sample? {
 
 fn arrival(fix_count: Int, fixes_needed: Int) -> Arrival {
   if fix_count == 0 { :seeking } else if fix_count < fixes_needed { :settling } else { :arrived }
-}
-
-// This is here to be proved. Two walks have got equally far, whichever of their fixes had headings.
-// The next fix has a heading in one and none in the other. Both get the same answer, apart from the
-// turn, and have again got equally far.
-pub fn heading_changes_only_the_turn(edit one: Stakeout, edit other: Stakeout, fix: Fix) -> Bool {
-  proved require has_got_as_far(one, other)
-  proved require 0 <= fix.heading_tenths <= 3600
-  claim result
-  claim has_got_as_far(one, other)
-
-  bare_fix = FixWithoutHeading { position: fix.position, precision_mm: fix.precision_mm }
-  full = one.guide(fix) catch reason {
-    _ = other.guide_without_heading(bare_fix) catch other_reason { return other_reason == reason }
-    return false
-  }
-
-  bare = other.guide_without_heading(bare_fix) catch _ { return false }
-  bare.arrival == full.arrival
-    and bare.distance_mm == full.distance_mm
-    and bare.offset_m == full.offset_m
-    and (fix.position == one.target.corner or bare.bearing_tenths == full.bearing_tenths)
-}
-
-// This is here to be proved too. Two walks have got equally far, whatever each has been measuring.
-// The next fix gets the same answer in both, and they've again got equally far. `measure` claims
-// that it leaves a walk where it was.
-pub fn measuring_changes_no_guidance(
-  edit one: Stakeout,
-  edit other: Stakeout,
-  fix: Fix,
-  has_heading: Bool,
-) -> Bool {
-  proved require has_got_as_far(one, other)
-  claim result
-  claim has_got_as_far(one, other)
-
-  if has_heading {
-    full = one.guide(fix) catch reason {
-      _ = other.guide(fix) catch other_reason { return other_reason == reason }
-      return false
-    }
-
-    return (other.guide(fix) == full) catch _ { false }
-  }
-
-  bare_fix = FixWithoutHeading { position: fix.position, precision_mm: fix.precision_mm }
-  bare = one.guide_without_heading(bare_fix) catch reason {
-    _ = other.guide_without_heading(bare_fix) catch other_reason { return other_reason == reason }
-    return false
-  }
-
-  (other.guide_without_heading(bare_fix) == bare) catch _ { false }
-}
-
-// And so is this. Two walks have got equally far, and still have after the same new tolerance. So
-// the two proofs above hold through any changes.
-pub fn tolerance_keeps_walks_level(edit one: Stakeout, edit other: Stakeout, tolerance_mm: Int) {
-  proved require has_got_as_far(one, other) and tolerance_mm >= 0
-  claim succeeds and has_got_as_far(one, other)
-
-  one.set_tolerance(tolerance_mm)
-  other.set_tolerance(tolerance_mm)
 }

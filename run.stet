@@ -7,6 +7,8 @@ part proofs/run
 // A run can always tell whether this many of its latest fixes are within a tolerance.
 const max_exact_count = 32
 
+// A cut keeps only the fixes after a peak, so it takes a 33rd to mark where 32 fixes begin. On a
+// steady approach, those 32 are all peaks too.
 const max_peaks = max_exact_count + 1
 
 // A fix that reaches farther than every later one. The latest fix that's outside a tolerance is
@@ -30,7 +32,7 @@ pub type Run {
     peak.later_fixes <= @fix_count and is_peak_of(peak.reach_mm, @reaches)
   }
   claim every tolerance_mm: Int {
-    give_count(@peaks[..@peak_count], @fix_count, @reaches, tolerance_mm)
+    peaks_match_count(@peaks[..@peak_count], @fix_count, @reaches, tolerance_mm)
   }
 
 pub fn Run.new() -> Run {
@@ -121,8 +123,14 @@ spec fn are_in_order(peaks: [Peak]) -> Bool {
   }
 }
 
-// The last peak that's outside the tolerance gives the count. Only the oldest may give too few.
-spec fn give_count(peaks: [Peak], fix_count: Int, reaches: [Int], tolerance_mm: Int) -> Bool {
+// Whether the last peak that's outside the tolerance has the true count of fixes after it. Only the
+// oldest may have too few.
+spec fn peaks_match_count(
+  peaks: [Peak],
+  fix_count: Int,
+  reaches: [Int],
+  tolerance_mm: Int,
+) -> Bool {
   count = true_count(reaches, tolerance_mm)
   if peaks.is_empty() or peaks[0].reach_mm <= tolerance_mm { return fix_count <= count }
 

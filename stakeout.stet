@@ -95,9 +95,9 @@ pub type Stakeout {
 }
   claim is_loadable(@target)
   claim every sent in @fixes { sent.narrowest_mm <= sent.tolerance_mm }
-  claim ends_with_good_fixes(@fixes, @run.fix_count, @target)
+  claim ends_with_counting_fixes(@fixes, @run.fix_count, @target)
   claim is_run_of(@run.reaches, @fixes, @target)
-    and @run.reaches.size == good_count(@fixes, @target)
+    and @run.reaches.size == run_length(@fixes, @target)
   claim @run.fix_count == min(@run.reaches.size, Int.max_value()) or was_cut(@fixes, @target)
 
 // Call this again to change corners, or to start counting fixes afresh. It has no measurement yet.
@@ -165,10 +165,10 @@ export fn Stakeout.set_tolerance(edit self, tolerance_mm: Int) fails BadTarget {
   claim @run.fix_count <= (old @run).fix_count
 
   // The count is exact up to 32, and never includes a fix that's out of the run.
-  claim min(good_count(@fixes, @target), 32) <= @run.fix_count <= good_count(@fixes, @target)
+  claim min(run_length(@fixes, @target), 32) <= @run.fix_count <= run_length(@fixes, @target)
 
   // A tolerance that the whole run is within leaves the count as it is, however long the run is.
-  claim if ends_with_good_fixes(old @fixes, good_count(old @fixes, old @target), @target) {
+  claim if ends_with_counting_fixes(old @fixes, run_length(old @fixes, old @target), @target) {
     @run.fix_count == (old @run).fix_count
   }
 
@@ -215,11 +215,11 @@ export fn Stakeout.guide(edit self, fix: Fix) -> Guidance fails BadFix {
 
   // It's never reported until enough fixes in a row are within the tolerance in force.
   claim if succeeds and result.arrival is :arrived {
-    ends_with_good_fixes(@fixes, @target.fixes_needed, @target)
+    ends_with_counting_fixes(@fixes, @target.fixes_needed, @target)
   }
 
   // It can only be late if over 32 fixes are needed, and a narrower tolerance has cut the run.
-  claim if succeeds and ends_with_good_fixes(@fixes, @target.fixes_needed, @target) {
+  claim if succeeds and ends_with_counting_fixes(@fixes, @target.fixes_needed, @target) {
     result.arrival is :arrived or (@target.fixes_needed > 32 and was_cut(@fixes, @target))
   }
 
@@ -311,11 +311,11 @@ export fn Stakeout.guide_without_heading(edit self, fix: FixWithoutHeading) -> G
 
   // It's never reported until enough fixes in a row are within the tolerance in force.
   claim if succeeds and result.arrival is :arrived {
-    ends_with_good_fixes(@fixes, @target.fixes_needed, @target)
+    ends_with_counting_fixes(@fixes, @target.fixes_needed, @target)
   }
 
   // It can only be late if over 32 fixes are needed, and a narrower tolerance has cut the run.
-  claim if succeeds and ends_with_good_fixes(@fixes, @target.fixes_needed, @target) {
+  claim if succeeds and ends_with_counting_fixes(@fixes, @target.fixes_needed, @target) {
     result.arrival is :arrived or (@target.fixes_needed > 32 and was_cut(@fixes, @target))
   }
 
@@ -339,7 +339,7 @@ export fn Stakeout.measure(edit self, plan: Plan) fails BadPlan {
   claim never allocates
   claim never frees
   claim terminates
-  claim has_got_as_far(self, old self) and @fixes == old @fixes
+  claim has_same_target_and_run(self, old self) and @fixes == old @fixes
   claim if fails { identical(self, old self) }
 
   // A refusal gives the first reason that applies.
@@ -426,7 +426,7 @@ fn Stakeout.follow(edit self, fix: AnyFix) -> GuidanceWithoutTurn {
   } else {
     proof run_grows(@run.reaches, old @fixes, fix, distance_mm, @target)
     prove still_counts(fix.sent_to(@target), @target)
-    prove ends_with_good_fixes(@fixes, @run.fix_count + 1, @target)
+    prove ends_with_counting_fixes(@fixes, @run.fix_count + 1, @target)
     @run.add(reach_mm: distance_mm + fix.precision_mm)
   }
 

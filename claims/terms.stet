@@ -49,22 +49,24 @@ spec fn narrowed(fixes: [SentFix], tolerance_mm: Int) -> [SentFix] {
   fixes.map(sent => SentFix { ..sent, narrowest_mm: min(sent.narrowest_mm, tolerance_mm) })
 }
 
-// A fix has to be good by the tolerance in force, and by every other since it came.
+// A fix counts toward arrival while it's good by the tolerance in force, and by every other since
+// it came.
 spec fn still_counts(sent: SentFix, target: Target) -> Bool {
   is_good(sent.fix, target) and is_good(sent.fix, target.with_tolerance(sent.narrowest_mm))
 }
 
-spec fn ends_with_good_fixes(fixes: [SentFix], count: Int, target: Target) -> Bool {
+spec fn ends_with_counting_fixes(fixes: [SentFix], count: Int, target: Target) -> Bool {
   0 <= count <= fixes.size
     and every i in fixes.size - count..fixes.size { still_counts(fixes[i], target) }
 }
 
-spec fn good_count(fixes: [SentFix], target: Target) -> Int {
-  claim ends_with_good_fixes(fixes, result, target)
+// How many of the last fixes, in a row, still count.
+spec fn run_length(fixes: [SentFix], target: Target) -> Int {
+  claim ends_with_counting_fixes(fixes, result, target)
   claim result == fixes.size or not still_counts(fixes[fixes.size - 1 - result], target)
 
   last = fixes.last() else return 0
-  if still_counts(last, target) { good_count(fixes[..fixes.size - 1], target) + 1 } else { 0 }
+  if still_counts(last, target) { run_length(fixes[..fixes.size - 1], target) + 1 } else { 0 }
 }
 
 // Whether the run begins where a narrower tolerance took a fix out of it. That fix was good when it
@@ -77,18 +79,18 @@ spec fn was_cut(fixes: [SentFix], target: Target) -> Bool {
     }
   }
 
-  before = fixes.get(fixes.size - 1 - good_count(fixes, target)) else return false
+  before = fixes.get(fixes.size - 1 - run_length(fixes, target)) else return false
   is_good(before.fix, target.with_tolerance(before.tolerance_mm))
 }
 
 // Whether these are the reaches of the run that the fixes end with, whatever tolerance judges it.
 spec fn is_run_of(reaches: [Int], fixes: [SentFix], target: Target) -> Bool {
   every tolerance_mm: Int {
-    true_count(reaches, tolerance_mm) == good_count(fixes, target.with_tolerance(tolerance_mm))
+    true_count(reaches, tolerance_mm) == run_length(fixes, target.with_tolerance(tolerance_mm))
   }
 }
 
-spec fn has_got_as_far(one: Stakeout, other: Stakeout) -> Bool {
+spec fn has_same_target_and_run(one: Stakeout, other: Stakeout) -> Bool {
   one.target == other.target and identical(one.run, other.run)
 }
 

@@ -9,10 +9,10 @@ part of stakeout
 // A fix that's sent to one walk with its heading, and to the other without, gets the same answer
 // in both, apart from the turn.
 pub fn heading_changes_only_the_turn(edit one: Stakeout, edit other: Stakeout, fix: Fix) -> Bool {
-  proved require has_got_as_far(one, other)
+  proved require has_same_target_and_run(one, other)
   proved require 0 <= fix.heading_tenths <= 3600
   claim result
-  claim has_got_as_far(one, other)
+  claim has_same_target_and_run(one, other)
 
   bare_fix = FixWithoutHeading { position: fix.position, precision_mm: fix.precision_mm }
   full = one.guide(fix) catch reason {
@@ -35,9 +35,9 @@ pub fn measuring_changes_no_guidance(
   fix: Fix,
   has_heading: Bool,
 ) -> Bool {
-  proved require has_got_as_far(one, other)
+  proved require has_same_target_and_run(one, other)
   claim result
-  claim has_got_as_far(one, other)
+  claim has_same_target_and_run(one, other)
 
   if has_heading {
     full = one.guide(fix) catch reason {
@@ -58,9 +58,9 @@ pub fn measuring_changes_no_guidance(
 }
 
 // Giving both walks the same new tolerance can't make their later answers differ.
-pub fn tolerance_keeps_walks_level(edit one: Stakeout, edit other: Stakeout, tolerance_mm: Int) {
-  proved require has_got_as_far(one, other) and tolerance_mm >= 0
-  claim succeeds and has_got_as_far(one, other)
+pub fn tolerance_keeps_runs_the_same(edit one: Stakeout, edit other: Stakeout, tolerance_mm: Int) {
+  proved require has_same_target_and_run(one, other) and tolerance_mm >= 0
+  claim succeeds and has_same_target_and_run(one, other)
 
   one.set_tolerance(tolerance_mm)
   other.set_tolerance(tolerance_mm)

@@ -22,8 +22,8 @@ proof fn run_grows(
 
 proof fn narrowing_limits_count(fixes: [SentFix], cut_mm: Int, tolerance_mm: Int, target: Target) {
   require cut_mm >= 0
-  claim good_count(narrowed(fixes, cut_mm), target.with_tolerance(tolerance_mm))
-    == good_count(fixes, target.with_tolerance(min(tolerance_mm, cut_mm)))
+  claim run_length(narrowed(fixes, cut_mm), target.with_tolerance(tolerance_mm))
+    == run_length(fixes, target.with_tolerance(min(tolerance_mm, cut_mm)))
 
   if not fixes.is_empty() {
     last = fixes.size - 1
@@ -41,7 +41,7 @@ proof fn run_is_cut(reaches: [Int], fixes: [SentFix], cut_mm: Int, target: Targe
   cut_limits_counts(reaches, cut_mm)
   prove every tolerance_mm: Int {
     true_count(kept_by(reaches, cut_mm), tolerance_mm)
-      == good_count(narrowed(fixes, cut_mm), target.with_tolerance(tolerance_mm))
+      == run_length(narrowed(fixes, cut_mm), target.with_tolerance(tolerance_mm))
   } by {
     narrowing_limits_count(fixes, cut_mm, tolerance_mm, target)
   }
@@ -53,13 +53,13 @@ proof fn cut_is_seen(fixes: [SentFix], cut_mm: Int, target: Target) {
   require every sent in fixes { sent.narrowest_mm <= sent.tolerance_mm }
 
   spec after = narrowed(fixes, cut_mm)
-  spec count = good_count(after, target.with_tolerance(cut_mm))
-  claim if count < good_count(fixes, target)
-      or (count == good_count(fixes, target) and was_cut(fixes, target)) {
+  spec count = run_length(after, target.with_tolerance(cut_mm))
+  claim if count < run_length(fixes, target)
+      or (count == run_length(fixes, target) and was_cut(fixes, target)) {
     was_cut(after, target.with_tolerance(cut_mm))
   }
 
-  if count < good_count(fixes, target) {
+  if count < run_length(fixes, target) {
     sent = fixes[fixes.size - 1 - count]
     good_by_both(sent.fix, sent.narrowest_mm, sent.tolerance_mm, target)
   }

@@ -208,29 +208,10 @@ export fn Stakeout.guide(edit self, fix: Fix) -> Guidance fails BadFix {
     fails :negative_precision
   }
 
-  // Arrival is never reported while distance plus precision exceeds the tolerance.
-  claim if succeeds and result.arrival is :arrived {
-    result.distance_mm + fix.precision_mm <= @target.tolerance_mm
-  }
-
-  // It's never reported until enough fixes in a row are within the tolerance in force.
-  claim if succeeds and result.arrival is :arrived {
-    ends_with_counting_fixes(@fixes, @target.fixes_needed, @target)
-  }
-
-  // It can only be late if over 32 fixes are needed, and a narrower tolerance has cut the run.
-  claim if succeeds and ends_with_counting_fixes(@fixes, @target.fixes_needed, @target) {
-    result.arrival is :arrived or (@target.fixes_needed > 32 and was_cut(@fixes, @target))
-  }
-
-  // Even then each good fix counts, so it's no later than if the corner had been loaded again.
-  claim if succeeds and is_good(fix.as_any(), @target) {
-    @run.fix_count == min((old @run).fix_count + 1, Int.max_value())
-      and (result.arrival is :arrived) == (@run.fix_count >= @target.fixes_needed)
-  }
-
+  // Arrival is never reported while distance plus precision exceeds the tolerance, or too early.
+  // It's only late if over 32 fixes are needed, and a narrower tolerance has cut the run.
   claim if succeeds {
-    (result.arrival is :seeking) == not is_good(fix.as_any(), @target)
+    is_right_arrival(result.arrival, fix.as_any(), old self, self)
   }
 
   // The distance is the true one, rounded up.
@@ -304,25 +285,10 @@ export fn Stakeout.guide_without_heading(edit self, fix: FixWithoutHeading) -> G
     succeeds
   }
 
-  // Arrival is never reported while distance plus precision exceeds the tolerance.
-  claim if succeeds and result.arrival is :arrived {
-    is_within(fix.position, @target.corner, @target.tolerance_mm - fix.precision_mm)
-  }
-
-  // It's never reported until enough fixes in a row are within the tolerance in force.
-  claim if succeeds and result.arrival is :arrived {
-    ends_with_counting_fixes(@fixes, @target.fixes_needed, @target)
-  }
-
-  // It can only be late if over 32 fixes are needed, and a narrower tolerance has cut the run.
-  claim if succeeds and ends_with_counting_fixes(@fixes, @target.fixes_needed, @target) {
-    result.arrival is :arrived or (@target.fixes_needed > 32 and was_cut(@fixes, @target))
-  }
-
-  // Even then each good fix counts, so it's no later than if the corner had been loaded again.
-  claim if succeeds and is_good(fix.as_any(), @target) {
-    @run.fix_count == min((old @run).fix_count + 1, Int.max_value())
-      and (result.arrival is :arrived) == (@run.fix_count >= @target.fixes_needed)
+  // Arrival is never reported while distance plus precision exceeds the tolerance, or too early.
+  // It's only late if over 32 fixes are needed, and a narrower tolerance has cut the run.
+  claim if succeeds {
+    is_right_arrival(result.arrival, fix.as_any(), old self, self)
   }
 
   // There's a bearing everywhere but exactly on the corner.

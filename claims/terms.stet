@@ -83,6 +83,38 @@ spec fn was_cut(fixes: [SentFix], target: Target) -> Bool {
   is_good(before.fix, target.with_tolerance(before.tolerance_mm))
 }
 
+// Whether an accepted fix got the right arrival state. It took the walk from `before` to `after`.
+spec fn is_right_arrival(arrival: Arrival, fix: AnyFix, before: Stakeout, after: Stakeout) -> Bool {
+  target = after.target
+  has_arrived = arrival is :arrived
+  has_enough = ends_with_counting_fixes(after.fixes, target.fixes_needed, target)
+
+  // Arrival is never reported while distance plus precision exceeds the tolerance.
+  is_close_enough = if has_arrived {
+    is_within(fix.position, target.corner, target.tolerance_mm - fix.precision_mm)
+  }
+
+  // It's never reported until enough fixes in a row count.
+  is_not_early = if has_arrived { has_enough }
+
+  // It can only be late if over 32 fixes are needed, and a narrower tolerance has cut the run.
+  is_not_late = if has_enough {
+    has_arrived or (target.fixes_needed > 32 and was_cut(after.fixes, target))
+  }
+
+  // Even then each good fix counts, so it's no later than if the corner had been loaded again.
+  is_counted = if is_good(fix, target) {
+    after.run.fix_count == min(before.run.fix_count + 1, Int.max_value())
+      and has_arrived == (after.run.fix_count >= target.fixes_needed)
+  }
+
+  is_close_enough
+    and is_not_early
+    and is_not_late
+    and is_counted
+    and (arrival is :seeking) == not is_good(fix, target)
+}
+
 // Whether these are the reaches of the run that the fixes end with, whatever tolerance judges it.
 spec fn is_run_of(reaches: [Int], fixes: [SentFix], target: Target) -> Bool {
   every tolerance_mm: Int {

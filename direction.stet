@@ -28,14 +28,13 @@ pub fn offset_m(from: GridPoint, to: GridPoint) -> Offset {
   claim (result.east * 1000.0 - F64(to.easting_mm - from.easting_mm)).abs() <= 0.01
   claim (result.north * 1000.0 - F64(to.northing_mm - from.northing_mm)).abs() <= 0.01
 
-  // Even a single millimetre keeps its sign, which the bearing's quadrant depends on.
-  claim if to.easting_mm > from.easting_mm { result.east > 0.0009 }
-  claim if to.easting_mm < from.easting_mm { result.east < -0.0009 }
-  claim if to.northing_mm > from.northing_mm { result.north > 0.0009 }
-  claim if to.northing_mm < from.northing_mm { result.north < -0.0009 }
+  // Only the corner itself has no offset, and any other offset has a nearest bearing. These follow
+  // from the claims above, and stay because the proofs of the bearing don't find them unaided.
+  claim (result.east == 0.0 and result.north == 0.0) == (to == from)
+  claim if to != from { fits_grid(result) }
 
-  // On the corner there's no offset at all, and so no bearing.
-  claim if to == from { result.east == 0.0 and result.north == 0.0 }
+  proof millimetre_survives(to.easting_mm - from.easting_mm)
+  proof millimetre_survives(to.northing_mm - from.northing_mm)
 
   // Whole millimetres subtract exactly as floats, so the scaling comes last.
   (in_millimetres(to) - in_millimetres(from)) / mm_per_metre
@@ -55,7 +54,8 @@ pub fn Offset.bearing(self) -> Bearing? {
   claim (result is none) == (@east == 0.0 and @north == 0.0)
   claim if result is some(bearing) and fits_grid(self) { is_nearest_bearing(bearing, self) }
 
-  // It never points into the wrong quadrant.
+  // It never points into the wrong quadrant. Unlike the claim above, this holds even for an offset
+  // that doesn't fit the grid, and doesn't trust the sines and cosines in `edges`.
   claim if result is some(bearing) {
     (if @east > 0.0 { bearing <= 1800 })
       and (if @east < 0.0 { bearing >= 1800 or bearing == 0 })

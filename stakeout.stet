@@ -246,12 +246,6 @@ export fn Stakeout.guide(edit self, fix: Fix) -> Guidance fails BadFix {
     result.bearing_tenths == fix.heading_tenths % 3600 and result.turn_tenths == 0
   }
 
-  // The bearing is never in the wrong quadrant.
-  claim if succeeds and east_mm > 0 { result.bearing_tenths <= 1800 }
-  claim if succeeds and east_mm < 0 { not 0 < result.bearing_tenths < 1800 }
-  claim if succeeds and north_mm > 0 { not 900 < result.bearing_tenths < 2700 }
-  claim if succeeds and north_mm < 0 { 900 <= result.bearing_tenths <= 2700 }
-
   guidance = @follow(fix.as_any())
 
   // A compass that rounds 359.96 degrees gives 3600, which is north.

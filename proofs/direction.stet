@@ -80,3 +80,9 @@ proof fn tangent_tells_side(tangent: F64, edge: Offset, offset: Offset) {
     prove mirrored <= 5e-11 * (east + north)
   }
 }
+
+// Even a single millimetre isn't lost in the change to metres.
+proof fn millimetre_survives(length_mm: Int) {
+  require length_mm.abs() <= 2_000_000_000_000
+  claim if length_mm != 0 { (F64(length_mm) / 1000.0).abs() > 0.0009 }
+}

@@ -53,16 +53,6 @@ typedef struct {
   stakeout_Stakeout stakeout;
 } Controller;
 
-// Returns what's wrong with the corner, or NULL if it was loaded.
-static const char *load_corner(Controller *controller, const stakeout_Target *target) {
-  stakeout_StakeoutOrBadTarget loaded = stakeout_Stakeout_load(target);
-  if (loaded.kind != stakeout_StakeoutOrBadTarget_ok) return target_problems[loaded.failed];
-
-  controller->stakeout = loaded.ok;
-  controller->has_corner = true;
-  return NULL;
-}
-
 static void show_fix(Controller *controller, const stakeout_Fix *fix) {
   stakeout_GuidanceOrBadFix answer = stakeout_Stakeout_guide(&controller->stakeout, fix);
   if (answer.kind != stakeout_GuidanceOrBadFix_ok) {
@@ -127,33 +117,80 @@ static void show_record(const Controller *controller) {
          stake.tolerance_mm / 1000, stake.tolerance_mm % 1000);
 }
 
+// ---- Reading a line ----
+
 static const char blanks[] = " \t\r\n";
 
-// Reads the rest of the line that strtok is on, which has to be just `count` whole numbers. Only a
-// fix passes `lacks_heading`, which is set if its heading is a lone - instead.
-static bool read_numbers(int count, int64_t numbers[], bool *lacks_heading) {
-  for (int i = 0; i < count; i++) {
-    char *word = strtok(NULL, blanks), *end;
-    if (!word) return false;
-    if (lacks_heading && i == 2 && strcmp(word, "-") == 0) {
-      *lacks_heading = true;
-      continue;
-    }
+// Takes the next word off the rest of a line. Returns NULL if there are no more.
+static const char *next_word(char **rest) { return strtok_r(NULL, blanks, rest); }
 
-    errno = 0;
-    numbers[i] = strtoll(word, &end, 10);
-    if (errno || *end) return false;
-  }
+// Returns false if the word is missing, or isn't a whole number that fits.
+static bool parse_number(const char *word, int64_t *number) {
+  if (!word) return false;
 
-  return !strtok(NULL, blanks);
+  char *end;
+  errno = 0;
+  *number = strtoll(word, &end, 10);
+  return !errno && !*end;
 }
 
+static bool read_number(char **rest, int64_t *number) {
+  return parse_number(next_word(rest), number);
+}
+
+static bool read_point(char **rest, stakeout_Point *point) {
+  return read_number(rest, &point->easting_mm) && read_number(rest, &point->northing_mm);
+}
+
+// A heading is a number, or a lone - if there's none.
+static bool read_heading(char **rest, bool *has_heading, int64_t *heading_tenths) {
+  const char *word = next_word(rest);
+  if (!word) return false;
+
+  *has_heading = strcmp(word, "-") != 0;
+  return !*has_heading || parse_number(word, heading_tenths);
+}
+
+static bool read_end(char **rest) { return !next_word(rest); }
+
+// ---- Replaying a line ----
+//
+// Each keyword has a function, which reads the rest of the line, checks what had to come before it,
+// and then calls the library. It returns what's wrong with the line, or NULL.
+
+static const char not_four_numbers[] = "expected a keyword and four whole numbers";
 static const char no_corner_to_measure[] = "a corner has to come before a measurement";
 
-// These take the rest of the line that strtok is on, and return what's wrong with it, or NULL.
-static const char *replay_tolerance(Controller *controller) {
+static const char *replay_zone(Controller *controller, char **rest) {
+  stakeout_Zone zone;
+  bool is_readable =
+      read_point(rest, &zone.south_west) && read_point(rest, &zone.north_east) && read_end(rest);
+  if (!is_readable) return not_four_numbers;
+
+  controller->zone = zone;
+  controller->has_zone = true;
+  return NULL;
+}
+
+static const char *replay_corner(Controller *controller, char **rest) {
+  stakeout_Target target = {.zone = controller->zone};
+  bool is_readable = read_point(rest, &target.corner) && read_number(rest, &target.tolerance_mm) &&
+                     read_number(rest, &target.fixes_needed) && read_end(rest);
+  if (!is_readable) return not_four_numbers;
+  if (!controller->has_zone) return "a zone has to come before a corner";
+
+  stakeout_StakeoutOrBadTarget loaded = stakeout_Stakeout_load(&target);
+  if (loaded.kind != stakeout_StakeoutOrBadTarget_ok) return target_problems[loaded.failed];
+
+  controller->stakeout = loaded.ok;
+  controller->has_corner = true;
+  return NULL;
+}
+
+static const char *replay_tolerance(Controller *controller, char **rest) {
   int64_t tolerance_mm;
-  if (!read_numbers(1, &tolerance_mm, NULL)) return "expected tolerance and a whole number";
+  bool is_readable = read_number(rest, &tolerance_mm) && read_end(rest);
+  if (!is_readable) return "expected tolerance and a whole number";
   if (!controller->has_corner) return "a corner has to come before a tolerance";
 
   stakeout_NothingOrBadTarget set =
@@ -161,22 +198,54 @@ static const char *replay_tolerance(Controller *controller) {
   return set.kind == stakeout_NothingOrBadTarget_ok ? NULL : target_problems[set.failed];
 }
 
-static const char *replay_measure(Controller *controller) {
-  int64_t numbers[2];
-  if (!read_numbers(2, numbers, NULL)) return "expected measure and two whole numbers";
+// A refused fix is shown, and the walk goes on.
+static const char *replay_fix(Controller *controller, char **rest) {
+  stakeout_Fix fix;
+  bool has_heading;
+  bool is_readable = read_point(rest, &fix.position) &&
+                     read_heading(rest, &has_heading, &fix.heading_tenths) &&
+                     read_number(rest, &fix.precision_mm) && read_end(rest);
+  if (!is_readable) return not_four_numbers;
+  if (!controller->has_corner) return "a corner has to come before a fix";
+
+  if (has_heading) {
+    show_fix(controller, &fix);
+  } else {
+    stakeout_FixWithoutHeading bare = {.position = fix.position, .precision_mm = fix.precision_mm};
+    show_fix_without_heading(controller, &bare);
+  }
+
+  return NULL;
+}
+
+static const char *replay_measure(Controller *controller, char **rest) {
+  stakeout_Plan plan;
+  bool is_readable = read_number(rest, &plan.fix_count) &&
+                     read_number(rest, &plan.spread_limit_mm) && read_end(rest);
+  if (!is_readable) return "expected measure and two whole numbers";
   if (!controller->has_corner) return no_corner_to_measure;
 
-  stakeout_Plan plan = {.fix_count = numbers[0], .spread_limit_mm = numbers[1]};
   stakeout_NothingOrBadPlan begun = stakeout_Stakeout_measure(&controller->stakeout, &plan);
   return begun.kind == stakeout_NothingOrBadPlan_ok ? NULL : plan_problems[begun.failed];
 }
 
-static const char *replay_record(const Controller *controller) {
-  if (strtok(NULL, blanks)) return "expected nothing after record";
+static const char *replay_record(const Controller *controller, char **rest) {
+  if (!read_end(rest)) return "expected nothing after record";
   if (!controller->has_corner) return no_corner_to_measure;
 
   show_record(controller);
   return NULL;
+}
+
+// The keyword is only blamed if the rest of the line has the usual four numbers.
+static const char *unknown_keyword_problem(char **rest) {
+  int64_t unused;
+  for (int i = 0; i < 4; i++) {
+    if (!read_number(rest, &unused)) return not_four_numbers;
+  }
+
+  if (!read_end(rest)) return not_four_numbers;
+  return "expected zone, corner, tolerance, fix, measure or record";
 }
 
 // A carriage return may have been meant to end the comment, which would then hide the next line.
@@ -185,67 +254,27 @@ static const char *comment_problem(const char *comment) {
   return rest[strspn(rest, blanks)] ? "the comment goes on after a carriage return" : NULL;
 }
 
-// Returns what's wrong with the line, or NULL. A refused fix is shown, and the walk goes on.
+// Returns what's wrong with the line, or NULL.
 static const char *replay_line(Controller *controller, char *line, size_t length) {
   // A log that was cut off can end in part of a number, such as the 4 of a precision of 45.
   if (line[length - 1] != '\n') return "the line has no ending";
 
-  // strtok would take a zero byte for the end of the line, and drop the rest unseen.
+  // strtok_r would take a zero byte for the end of the line, and drop the rest unseen.
   if (memchr(line, '\0', length)) return "the line has a zero byte";
 
   const char *start = line + strspn(line, blanks);
   if (*start == '#') return comment_problem(start);
 
-  const char *keyword = strtok(line, blanks);
+  char *rest;
+  const char *keyword = strtok_r(line, blanks, &rest);
   if (!keyword) return NULL;
-  if (strcmp(keyword, "tolerance") == 0) return replay_tolerance(controller);
-  if (strcmp(keyword, "measure") == 0) return replay_measure(controller);
-  if (strcmp(keyword, "record") == 0) return replay_record(controller);
-
-  int64_t numbers[4];
-  bool is_fix = strcmp(keyword, "fix") == 0, lacks_heading = false;
-  if (!read_numbers(4, numbers, is_fix ? &lacks_heading : NULL)) {
-    return "expected a keyword and four whole numbers";
-  }
-
-  stakeout_Point point = {.easting_mm = numbers[0], .northing_mm = numbers[1]};
-
-  if (strcmp(keyword, "zone") == 0) {
-    stakeout_Point north_east = {.easting_mm = numbers[2], .northing_mm = numbers[3]};
-    controller->zone = (stakeout_Zone){.south_west = point, .north_east = north_east};
-    controller->has_zone = true;
-    return NULL;
-  }
-
-  if (strcmp(keyword, "corner") == 0) {
-    if (!controller->has_zone) return "a zone has to come before a corner";
-    stakeout_Target target = {
-        .zone = controller->zone,
-        .corner = point,
-        .tolerance_mm = numbers[2],
-        .fixes_needed = numbers[3],
-    };
-    return load_corner(controller, &target);
-  }
-
-  if (is_fix) {
-    if (!controller->has_corner) return "a corner has to come before a fix";
-    if (lacks_heading) {
-      stakeout_FixWithoutHeading fix = {.position = point, .precision_mm = numbers[3]};
-      show_fix_without_heading(controller, &fix);
-      return NULL;
-    }
-
-    stakeout_Fix fix = {
-        .position = point,
-        .heading_tenths = numbers[2],
-        .precision_mm = numbers[3],
-    };
-    show_fix(controller, &fix);
-    return NULL;
-  }
-
-  return "expected zone, corner, tolerance, fix, measure or record";
+  if (strcmp(keyword, "fix") == 0) return replay_fix(controller, &rest);
+  if (strcmp(keyword, "zone") == 0) return replay_zone(controller, &rest);
+  if (strcmp(keyword, "corner") == 0) return replay_corner(controller, &rest);
+  if (strcmp(keyword, "tolerance") == 0) return replay_tolerance(controller, &rest);
+  if (strcmp(keyword, "measure") == 0) return replay_measure(controller, &rest);
+  if (strcmp(keyword, "record") == 0) return replay_record(controller, &rest);
+  return unknown_keyword_problem(&rest);
 }
 
 int main(void) {

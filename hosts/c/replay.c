@@ -23,6 +23,8 @@
 
 #include "stakeout.h"
 
+// ---- Showing the library's answers ----
+
 static const char *const target_problems[] = {
     [stakeout_BadTarget_invalid_zone] = "the zone's limits are invalid",
     [stakeout_BadTarget_corner_outside_zone] = "the corner is outside the zone",
@@ -47,74 +49,48 @@ static const char *const arrivals[] = {
     [stakeout_Arrival_arrived] = "ARRIVED",
 };
 
-typedef struct {
-  bool has_zone, has_corner;
-  stakeout_Zone zone;
-  stakeout_Stakeout stakeout;
-} Controller;
+// This is room for the text of a bearing or a turn.
+enum { column_size = 32 };
 
-static void show_fix(Controller *controller, const stakeout_Fix *fix) {
-  stakeout_GuidanceOrBadFix answer = stakeout_Stakeout_guide(&controller->stakeout, fix);
-  if (answer.kind != stakeout_GuidanceOrBadFix_ok) {
-    printf("refused: %s\n", fix_problems[answer.failed]);
-    return;
+static void show_refusal(stakeout_BadFix reason) { printf("refused: %s\n", fix_problems[reason]); }
+
+// Both kinds of fix are shown in these columns. The turn comes as words, since there may be none.
+static void show_guidance(int64_t distance_mm, stakeout_IntOrNone bearing_tenths, const char *turn,
+                          stakeout_Offset offset_m, stakeout_Arrival arrival) {
+  char bearing[column_size] = "-";
+  if (bearing_tenths.is_some) {
+    int tenths = (int)bearing_tenths.value;
+    snprintf(bearing, sizeof bearing, "%d.%d", tenths / 10, tenths % 10);
   }
 
-  stakeout_Guidance guidance = answer.ok;
-  int64_t turn = guidance.turn_tenths;
-  const char *side = turn < 0 ? "left" : turn > 0 ? "right" : "ahead";
-  printf("%7.3f m  bearing %5.1f  %-5s %5.1f  north %+7.3f  east %+7.3f  %s\n",
-         guidance.distance_mm / 1000.0, guidance.bearing_tenths / 10.0, side, llabs(turn) / 10.0,
-         guidance.offset_m.north, guidance.offset_m.east, arrivals[guidance.arrival]);
+  printf("%7.3f m  bearing %5s  %-11s  north %+7.3f  east %+7.3f  %s\n", distance_mm / 1000.0,
+         bearing, turn, offset_m.north, offset_m.east, arrivals[arrival]);
 }
 
-// This keeps to the columns of show_fix.
-static void show_fix_without_heading(Controller *controller,
-                                     const stakeout_FixWithoutHeading *fix) {
-  stakeout_GuidanceWithoutTurnOrBadFix answer =
-      stakeout_Stakeout_guide_without_heading(&controller->stakeout, fix);
-  if (answer.kind != stakeout_GuidanceWithoutTurnOrBadFix_ok) {
-    printf("refused: %s\n", fix_problems[answer.failed]);
-    return;
-  }
-
-  stakeout_GuidanceWithoutTurn guidance = answer.ok;
-  char bearing[sizeof "359.9"] = "-";
-  if (guidance.bearing_tenths.is_some) {
-    snprintf(bearing, sizeof bearing, "%.1f", guidance.bearing_tenths.value / 10.0);
-  }
-
-  printf("%7.3f m  bearing %5s  no heading   north %+7.3f  east %+7.3f  %s\n",
-         guidance.distance_mm / 1000.0, bearing, guidance.offset_m.north, guidance.offset_m.east,
-         arrivals[guidance.arrival]);
+// The zone doesn't limit a precision or a tolerance, so a double might not hold all their digits.
+static void show_metres(const char *before, int64_t mm) {
+  printf("%s%s%lld.%03lld", before, mm < 0 ? "-" : "", llabs(mm / 1000), llabs(mm % 1000));
 }
 
-static void show_record(const Controller *controller) {
-  stakeout_Record record = stakeout_Stakeout_record(&controller->stakeout);
-  if (record.kind == stakeout_Record_no_measurement) {
-    printf("stake: none\n");
-    return;
-  }
+static void show_progress(stakeout_Progress progress) {
+  printf("stake: measuring %" PRId64 " of %" PRId64 "  skipped %" PRId64 "  restarts %" PRId64
+         "%s\n",
+         progress.fixes_taken, progress.fix_count, progress.skipped, progress.restarts,
+         progress.is_too_imprecise ? "  too imprecise to pass" : "");
+}
 
-  if (record.kind == stakeout_Record_measuring) {
-    stakeout_Progress progress = record.measuring;
-    printf("stake: measuring %" PRId64 " of %" PRId64 "  skipped %" PRId64 "  restarts %" PRId64
-           "%s\n",
-           progress.fixes_taken, progress.fix_count, progress.skipped, progress.restarts,
-           progress.is_too_imprecise ? "  too imprecise to pass" : "");
-    return;
-  }
-
-  // The zone doesn't limit a precision or a tolerance, so a double might not hold all their digits.
-  stakeout_Stake stake = record.finished;
-  printf("stake: %s  at %.3f %.3f  miss %.3f  north %+.3f  east %+.3f  spread %.3f"
-         "  precision %" PRId64 ".%03" PRId64 "  fixes %" PRId64 "  skipped %" PRId64
-         "  restarts %" PRId64 "  tolerance %" PRId64 ".%03" PRId64 "\n",
-         stake.passes ? "PASS" : "FAIL", stake.position.easting_mm / 1000.0,
-         stake.position.northing_mm / 1000.0, stake.miss_mm / 1000.0, stake.offset_m.north,
-         stake.offset_m.east, stake.spread_mm / 1000.0, stake.worst_precision_mm / 1000,
-         stake.worst_precision_mm % 1000, stake.fix_count, stake.skipped, stake.restarts,
-         stake.tolerance_mm / 1000, stake.tolerance_mm % 1000);
+static void show_stake(stakeout_Stake stake) {
+  fputs(stake.passes ? "stake: PASS" : "stake: FAIL", stdout);
+  show_metres("  at ", stake.position.easting_mm);
+  show_metres(" ", stake.position.northing_mm);
+  show_metres("  miss ", stake.miss_mm);
+  printf("  north %+.3f  east %+.3f", stake.offset_m.north, stake.offset_m.east);
+  show_metres("  spread ", stake.spread_mm);
+  show_metres("  precision ", stake.worst_precision_mm);
+  printf("  fixes %" PRId64 "  skipped %" PRId64 "  restarts %" PRId64, stake.fix_count,
+         stake.skipped, stake.restarts);
+  show_metres("  tolerance ", stake.tolerance_mm);
+  putchar('\n');
 }
 
 // ---- Reading a line ----
@@ -158,6 +134,12 @@ static bool read_end(char **rest) { return !next_word(rest); }
 // Each keyword has a function, which reads the rest of the line, checks what had to come before it,
 // and then calls the library. It returns what's wrong with the line, or NULL.
 
+typedef struct {
+  bool has_zone, has_corner;
+  stakeout_Zone zone;
+  stakeout_Stakeout stakeout;
+} Controller;
+
 static const char not_four_numbers[] = "expected a keyword and four whole numbers";
 static const char no_corner_to_measure[] = "a corner has to come before a measurement";
 
@@ -198,6 +180,37 @@ static const char *replay_tolerance(Controller *controller, char **rest) {
   return set.kind == stakeout_NothingOrBadTarget_ok ? NULL : target_problems[set.failed];
 }
 
+static void guide(stakeout_Stakeout *stakeout, const stakeout_Fix *fix) {
+  stakeout_GuidanceOrBadFix answer = stakeout_Stakeout_guide(stakeout, fix);
+  if (answer.kind != stakeout_GuidanceOrBadFix_ok) {
+    show_refusal(answer.failed);
+    return;
+  }
+
+  stakeout_Guidance guidance = answer.ok;
+  int tenths = (int)guidance.turn_tenths;
+  const char *side = tenths < 0 ? "left" : tenths > 0 ? "right" : "ahead";
+  char turn[column_size];
+  snprintf(turn, sizeof turn, "%-5s %3d.%d", side, abs(tenths) / 10, abs(tenths) % 10);
+
+  stakeout_IntOrNone bearing = {.is_some = true, .value = guidance.bearing_tenths};
+  show_guidance(guidance.distance_mm, bearing, turn, guidance.offset_m, guidance.arrival);
+}
+
+static void guide_without_heading(stakeout_Stakeout *stakeout,
+                                  const stakeout_FixWithoutHeading *fix) {
+  stakeout_GuidanceWithoutTurnOrBadFix answer =
+      stakeout_Stakeout_guide_without_heading(stakeout, fix);
+  if (answer.kind != stakeout_GuidanceWithoutTurnOrBadFix_ok) {
+    show_refusal(answer.failed);
+    return;
+  }
+
+  stakeout_GuidanceWithoutTurn guidance = answer.ok;
+  show_guidance(guidance.distance_mm, guidance.bearing_tenths, "no heading", guidance.offset_m,
+                guidance.arrival);
+}
+
 // A refused fix is shown, and the walk goes on.
 static const char *replay_fix(Controller *controller, char **rest) {
   stakeout_Fix fix;
@@ -209,10 +222,10 @@ static const char *replay_fix(Controller *controller, char **rest) {
   if (!controller->has_corner) return "a corner has to come before a fix";
 
   if (has_heading) {
-    show_fix(controller, &fix);
+    guide(&controller->stakeout, &fix);
   } else {
     stakeout_FixWithoutHeading bare = {.position = fix.position, .precision_mm = fix.precision_mm};
-    show_fix_without_heading(controller, &bare);
+    guide_without_heading(&controller->stakeout, &bare);
   }
 
   return NULL;
@@ -233,7 +246,13 @@ static const char *replay_record(const Controller *controller, char **rest) {
   if (!read_end(rest)) return "expected nothing after record";
   if (!controller->has_corner) return no_corner_to_measure;
 
-  show_record(controller);
+  stakeout_Record record = stakeout_Stakeout_record(&controller->stakeout);
+  switch (record.kind) {
+    case stakeout_Record_no_measurement: puts("stake: none"); break;
+    case stakeout_Record_measuring: show_progress(record.measuring); break;
+    case stakeout_Record_finished: show_stake(record.finished); break;
+  }
+
   return NULL;
 }
 
@@ -268,12 +287,12 @@ static const char *replay_line(Controller *controller, char *line, size_t length
   char *rest;
   const char *keyword = strtok_r(line, blanks, &rest);
   if (!keyword) return NULL;
-  if (strcmp(keyword, "fix") == 0) return replay_fix(controller, &rest);
-  if (strcmp(keyword, "zone") == 0) return replay_zone(controller, &rest);
-  if (strcmp(keyword, "corner") == 0) return replay_corner(controller, &rest);
   if (strcmp(keyword, "tolerance") == 0) return replay_tolerance(controller, &rest);
   if (strcmp(keyword, "measure") == 0) return replay_measure(controller, &rest);
   if (strcmp(keyword, "record") == 0) return replay_record(controller, &rest);
+  if (strcmp(keyword, "fix") == 0) return replay_fix(controller, &rest);
+  if (strcmp(keyword, "zone") == 0) return replay_zone(controller, &rest);
+  if (strcmp(keyword, "corner") == 0) return replay_corner(controller, &rest);
   return unknown_keyword_problem(&rest);
 }
 

@@ -6,37 +6,13 @@ replay=$1
 here=$(dirname "$0")
 scratch=$(mktemp -d)
 trap 'rm -rf "$scratch"' EXIT
-
-# Takes a walk, the exit code that it should give, and all that it should print. In the walk, an @
-# stands for a zero byte.
-check_bytes() {
-  status=0
-  printed=$(printf '%s' "$1" | tr @ '\000' | "$replay" 2>&1) || status=$?
-  if [ "$status" != "$2" ] || [ "$printed" != "$3" ]; then
-    printf 'The walk that begins like this exited with %s, and should give %s:\n' "$status" "$2"
-    printf '%s\n' "$1" | head
-    printf '%s\n' "$3" >"$scratch/expected"
-    printf '%s\n' "$printed" | diff "$scratch/expected" - | head -n 20
-    exit 1
-  fi
-}
-
-lf='
-'
-
-# This is the same, but it ends the walk's last line.
-check() { check_bytes "$1$lf" "$2" "$3"; }
+. "$here/replay_helpers.sh"
 
 check "$(cat "$here/walk.txt")" 0 "$(cat "$here/walk.expected")"
 check_bytes "" 0 ""
 
-zone="zone 0 0 100 100"
-start="zone 0 0 100000 100000${lf}corner 50000 50000 30 2$lf"
-
 # Loading a corner starts the count again, and a refused fix says why.
-check "$zone
-corner 5 5 30 2
-fix 5 5 0 0
+check "${small_start}fix 5 5 0 0
 corner 5 5 30 2
 fix 5 5 0 0
 fix 5 5 3601 0
@@ -47,7 +23,7 @@ refused: the heading is out of range
 refused: the precision is negative"
 
 # Every turn is shown on its own side, and only a turn of 0 is "ahead". The corner is due north.
-check "$zone
+check "$small_zone
 corner 5 100 30 2
 $(awk 'BEGIN { for (heading = 0; heading <= 3600; heading++) print "fix 5 0", heading, 0 }')" 0 "$(
   awk 'function show(side, tenths) {
@@ -129,9 +105,7 @@ corner 5 5 30 2" 1 "\
 replay: line 6: the zone's limits are invalid"
 
 # A new zone leaves the loaded corner alone, and applies to the next, which has its own tolerance.
-check "$zone
-corner 5 5 30 2
-zone 200 300 400 500
+check "${small_start}zone 200 300 400 500
 fix 5 5 0 30
 fix 5 5 0 30
 corner 200 500 10 2
@@ -143,14 +117,14 @@ refused: the fix is outside the zone
   0.000 m  bearing   0.0  ahead   0.0  north  +0.000  east  +0.000  seeking"
 
 # Lines may end in CR LF and have tabs, and a leading zero doesn't make a number octal.
-check "$(printf '%s\r\n' "$zone" "" "corner 5 5 30 2"; printf '\tfix\t5 5 0100 0\r')" 0 "\
+check "$(printf '%s\r\n' "$small_zone" "" "corner 5 5 30 2"; printf '\tfix\t5 5 0100 0\r')" 0 "\
   0.000 m  bearing  10.0  ahead   0.0  north  +0.000  east  +0.000  settling"
 
 check_corner() { check "$(printf '%s\n' "$1" "$2")" 1 "replay: line 2: $3"; }
 check_corner "zone 100 100 0 0" "corner 5 5 30 3" "the zone's limits are invalid"
-check_corner "$zone" "corner 5 101 30 3" "the corner is outside the zone"
-check_corner "$zone" "corner 5 5 -1 3" "the tolerance is negative"
-check_corner "$zone" "corner 5 5 30 1" "arrival needs at least 2 fixes"
+check_corner "$small_zone" "corner 5 101 30 3" "the corner is outside the zone"
+check_corner "$small_zone" "corner 5 5 -1 3" "the tolerance is negative"
+check_corner "$small_zone" "corner 5 5 30 1" "arrival needs at least 2 fixes"
 
 check "corner 5 5 30 3" 1 "replay: line 1: a zone has to come before a corner"
 check "fix 5 5 0 0" 1 "replay: line 1: a corner has to come before a fix"
@@ -171,16 +145,11 @@ check "${start}Measure 2 20 0 0" 1 \
   "replay: line 3: expected zone, corner, tolerance, fix, measure or record"
 
 # Nothing after a refused corner or a bad line is replayed, or it would lead to the previous corner.
-check_stops() {
-  check "$(printf '%s\n' "$zone" "corner 5 5 30 2" "$1" "fix 5 5 0 0")" 1 "replay: line 3: $2"
-}
 check_stops "corner 5 101 30 2" "the corner is outside the zone"
 check_stops "corner 5 50 30" "expected a keyword and four whole numbers"
 
 # The reason for stopping comes after the fixes that were shown, even where the two share a pipe.
-check "$zone
-corner 5 5 30 2
-fix 5 5 0 0
+check "${small_start}fix 5 5 0 0
 fix 5 5 0 0
 corner 5 101 30 2" 1 "\
   0.000 m  bearing   0.0  ahead   0.0  north  +0.000  east  +0.000  settling
@@ -192,7 +161,6 @@ check_stops "fix 5 5 0 3@0" "the line has a zero byte"
 check_stops "@@@ 90 90 0 0" "the line has a zero byte"
 
 # Some programs end a line with just a carriage return. A comment mustn't hide what comes after one.
-cr=$(printf '\r')
 joined_lines="the comment goes on after a carriage return"
 check_stops "# Under a tree.${cr}fix 90 90 0 0" "$joined_lines"
 check "$(tr '\n' '\r' <"$here/walk.txt")" 1 "replay: line 1: $joined_lines"
@@ -212,12 +180,11 @@ for number in $(seq $(($(wc -l <"$here/walk.txt") - 1))); do
     '#'*) reason=$joined_lines ;;
     *) reason="expected a keyword and four whole numbers" ;;
   esac
-  fixes=$(awk -v n="$number" 'NR < n && /^fix/' "$here/walk.txt" | wc -l)
-  check "$walk" 1 "$(head -n "$fixes" "$here/walk.expected"; echo "replay: line $number: $reason")"
+  check "$walk" 1 "$(sample_shown_before "$number"; echo "replay: line $number: $reason")"
 done
 
 # A comment may still end in CR LF, or be indented.
-check "$(printf '%s\r\n' "#" "  # A note." "$zone")" 0 ""
+check "$(printf '%s\r\n' "#" "  # A note." "$small_zone")" 0 ""
 
 # A log was cut off in its last precision, which was going to be 45 and so out of tolerance.
 no_ending="the line has no ending"
@@ -229,22 +196,8 @@ done
 
 # Wherever a walk is cut off, just the fixes whose lines were whole are shown, and only a cut
 # between two lines succeeds.
-for ending in "$lf" "$cr$lf"; do
-  whole_lines="" number=1 fixes=0
-  while IFS= read -r line; do
-    check_bytes "$whole_lines" 0 "$(head -n "$fixes" "$here/walk.expected")"
-
-    shown=$(head -n "$fixes" "$here/walk.expected"; echo "replay: line $number: $no_ending")
-    part=$line${ending%"$lf"}
-    while [ -n "$part" ]; do
-      check_bytes "$whole_lines$part" 1 "$shown"
-      part=${part%?}
-    done
-
-    whole_lines=$whole_lines$line$ending number=$((number + 1))
-    case $line in fix*) fixes=$((fixes + 1)) ;; esac
-  done <"$here/walk.txt"
-done
+at_each_cut "$lf" check_cut_off
+at_each_cut "$cr$lf" check_cut_off
 
 # That goes for blanks too, and it's the reason whatever else is wrong with the line.
 for part in "# cut" "fix 500" " " "$cr" "@@@" "#${cr}fix" "corner 5 5 30 1" "stake 5 5 0 0" \
@@ -252,22 +205,6 @@ for part in "# cut" "fix 500" " " "$cr" "@@@" "#${cr}fix" "corner 5 5 30 1" "sta
   check_bytes "$start$part" 1 "replay: line 3: $no_ending"
 done
 check_bytes "$(tr '\n' '\r' <"$here/walk.txt")" 1 "replay: line 1: $no_ending"
-
-# Takes a walk's lines, with a semicolon or a line break between them, and what its records show.
-# Its fixes have to show just what they would if nothing were measured.
-check_records() {
-  walk=$start$(printf '%s\n' "$1" | tr ';' '\n' | sed 's/^ *//')
-  printf '%s\n' "$walk" | grep -v -e ^measure -e ^record | "$replay" >"$scratch/guidance"
-  printf '%s\n' "$2" >"$scratch/records"
-  check "$walk" 0 "$(printf '%s\n' "$walk" | while read -r keyword _; do
-    case $keyword in
-      fix) IFS= read -r shown <&3 ;;
-      record) IFS= read -r shown <&4 ;;
-      *) continue ;;
-    esac
-    printf '%s\n' "$shown"
-  done 3<"$scratch/guidance" 4<"$scratch/records")"
-}
 
 # A result stays until a corner is loaded.
 stake="at 50.003 50.004  miss 0.005  north -0.004  east -0.003"
@@ -314,7 +251,6 @@ stake: PASS  at 50.000 50.012  miss 0.012  north -0.012  east +0.000  spread 0.0
 precision 0.012  fixes 3  skipped 1  restarts 1  tolerance 0.030"
 
 # A new zone leaves a measurement alone. No sign or digit is lost on the way to the screen.
-most=9223372036854775807
 check_records "zone -9 -9 9 9; corner 0 0 $most 2; measure 2 $most; fix -1 0 - $most
   zone 100 100 200 200; fix 0 0 - 0; record" "\
 stake: FAIL  at -0.001 0.000  miss 0.001  north +0.000  east +0.001  spread 0.001  \
@@ -324,13 +260,13 @@ precision 9223372036854775.807  fixes 2  skipped 0  restarts 0  tolerance 922337
 edge=1000000000000
 {
   printf '%s\n' "zone -$edge -$edge $edge $edge" "corner -$edge -$edge 30 2" "measure 1000000 0"
-  yes "fix $edge $edge - 0" 2>/dev/null | head -n 1000000
+  repeat_line 1000000 "fix $edge $edge - 0"
   echo record
-} | "$replay" >"$scratch/shown"
-tail -n 1 "$scratch/shown" >"$scratch/record"
-echo "stake: FAIL  at 1000000000.000 1000000000.000  miss 2828427124.747  north -2000000000.000  \
+} | replay_to_scratch "a measurement of a million fixes"
+expect "the record of a million fixes" "\
+stake: FAIL  at 1000000000.000 1000000000.000  miss 2828427124.747  north -2000000000.000  \
 east -2000000000.000  spread 0.000  precision 0.000  fixes 1000000  skipped 0  restarts 0  \
-tolerance 0.030" | diff - "$scratch/record"
+tolerance 0.030" "$(tail -n 1 "$scratch/shown")"
 
 # A line is checked for its form, then for a corner, and then for its count and its limit.
 for numbers in "1 -1" "1000001 5"; do
@@ -346,19 +282,12 @@ done
 check "measure 2" 1 "replay: line 1: expected measure and two whole numbers"
 check "record 1" 1 "replay: line 1: expected nothing after record"
 for line in "measure 2 5" "measure 1 -1" "record"; do
-  check "$zone$lf$line" 1 "replay: line 2: a corner has to come before a measurement"
+  check "$small_zone$lf$line" 1 "replay: line 2: a corner has to come before a measurement"
   check_bytes "$start$line" 1 "replay: line 3: $no_ending"
   check_stops "$line@" "the line has a zero byte"
 done
 check "$start$(printf '%s\r\n' "measure 2 5" "record")" 0 \
   "stake: measuring 0 of 2  skipped 0  restarts 0"
-
-# Takes a walk's lines, as check_records does, and the last word of each line that its fixes show.
-check_arrivals() {
-  { printf '%s' "$start"; printf '%s\n' "$1" | tr ';' '\n'; } | "$replay" >"$scratch/shown"
-  awk '!/^stake:/ { print $NF }' "$scratch/shown" | paste -s -d ' ' >"$scratch/words"
-  printf '%s\n' "$2" | diff - "$scratch/words" || { printf 'In this walk:\n%s\n' "$1"; exit 1; }
-}
 
 # A new tolerance shows nothing and applies at once, and the run carries on.
 check_arrivals "fix 50003 50004 - 12; tolerance 50; fix 50018 50024 - 20; tolerance 50
@@ -377,29 +306,23 @@ lines="tolerance 30; fix 50003 50004 900 12; fix 50003 50004 900 12"
 check_arrivals "fix 50003 50004 - 12; tolerance 16; $lines" "settling settling ARRIVED"
 check_arrivals "fix 50003 50004 - 12; tolerance 17; $lines" "settling ARRIVED ARRIVED"
 
-# Prints this many fixes, which get a millimetre nearer each time, and end 1 mm from the corner.
-approach() { seq -f "fix %.0f 50000 - 10" $((50000 + $1)) -1 50001; }
-
-# Takes a count and a word.
-repeat() { yes "$2" 2>/dev/null | head -n "$1" | paste -s -d ' '; }
-
 # Just 30 of these 40 fixes stay in the run.
 check_arrivals "corner 50000 50000 3000 32; $(approach 40); tolerance 40; tolerance 3000
   fix 50000 50000 - 10; fix 50000 50000 - 10" \
-  "$(repeat 31 settling) $(repeat 9 ARRIVED) settling ARRIVED"
+  "$(repeat_word 31 settling) $(repeat_word 9 ARRIVED) settling ARRIVED"
 
 # An arrival lasts through tolerances that its whole run is within, whatever came before that run.
 lines="corner 50000 50000 3000 60; fix 52000 50000 - 10; tolerance 150; $(approach 60)
   tolerance 149"
-check_arrivals "$lines; $(yes "fix 50000 50000 - 10" 2>/dev/null | head -n 27)" \
-  "$(repeat 60 settling) $(repeat 28 ARRIVED)"
+check_arrivals "$lines; $(stand 27)" \
+  "$(repeat_word 60 settling) $(repeat_word 28 ARRIVED)"
 check_arrivals "$lines; fix 50000 50000 - 10; tolerance 70; fix 50000 50000 - 10" \
-  "$(repeat 60 settling) $(repeat 3 ARRIVED)"
+  "$(repeat_word 60 settling) $(repeat_word 3 ARRIVED)"
 
 # This arrival is late, since only 32 of the 40 fixes that stay in the run still count.
 check_arrivals "corner 50000 50000 3000 45; $(approach 50); tolerance 50
-  $(yes "fix 50000 50000 - 10" 2>/dev/null | head -n 13)" \
-  "$(repeat 44 settling) $(repeat 6 ARRIVED) $(repeat 12 settling) ARRIVED"
+  $(stand 13)" \
+  "$(repeat_word 44 settling) $(repeat_word 6 ARRIVED) $(repeat_word 12 settling) ARRIVED"
 
 # The largest count of fixes is accepted.
 check_arrivals "corner 50000 50000 30 $most
@@ -410,11 +333,9 @@ check_arrivals "tolerance 0; fix 50000 50000 - 0; fix 50000 50000 - 0; tolerance
   fix 0 0 - 1000; corner 50000 50000 30 2; fix 0 0 - 1000" "settling ARRIVED ARRIVED seeking"
 
 # A record's verdict is by the tolerance in force when it's read.
-lines="measure 2 20; fix 50012 50016 - 14; fix 50012 50016 - 14; record
-  tolerance 34; record; tolerance 33; record"
 stake="at 50.012 50.016  miss 0.020  north -0.016  east -0.012  spread 0.000"
-check_arrivals "$lines" "seeking seeking"
-check_records "$lines" "\
+check_arrivals_and_records "measure 2 20; fix 50012 50016 - 14; fix 50012 50016 - 14; record
+  tolerance 34; record; tolerance 33; record" "seeking seeking" "\
 stake: FAIL  $stake  precision 0.014  fixes 2  skipped 0  restarts 0  tolerance 0.030
 stake: PASS  $stake  precision 0.014  fixes 2  skipped 0  restarts 0  tolerance 0.034
 stake: FAIL  $stake  precision 0.014  fixes 2  skipped 0  restarts 0  tolerance 0.033"
@@ -434,18 +355,19 @@ awk -v start="$start" 'BEGIN {
       print "record"
     }
   }
-}' | "$replay" >"$scratch/shown"
-awk 'function mm(name, i) {
-  for (i = 1; i < NF; i++) if ($i == name) return int($(i + 1) * 1000 + 0.5)
-  fail("This result has no " name)
-}
-function fail(why) { print why ":\n" $0; exit 1 }
-/^stake:/ {
-  verdict = mm("miss") + mm("precision") <= mm("tolerance") ? "PASS" : "FAIL"
-  if ($2 != verdict) fail("By its own figures, this is a " verdict)
-  seen[verdict]++
-}
-END { if (seen["PASS"] != 90 || seen["FAIL"] != 36) exit 1 }' "$scratch/shown"
+}' | replay_to_scratch "measurements on both sides of the tolerance"
+expect "working out each verdict from its own line" "90 passed and 36 failed" "$(
+  awk 'function mm(name, i) {
+    for (i = 1; i < NF; i++) if ($i == name) return int($(i + 1) * 1000 + 0.5)
+    print "This has no " name ": " $0
+  }
+  /^stake:/ {
+    verdict = mm("miss") + mm("precision") <= mm("tolerance") ? "PASS" : "FAIL"
+    if ($2 != verdict) print "By its own figures, this is a " verdict ": " $0
+    seen[verdict]++
+  }
+  END { printf "%d passed and %d failed", seen["PASS"], seen["FAIL"] }' "$scratch/shown"
+)"
 
 # A result gives the tolerance that judged it, to its last digit.
 figures="at 50.200 50.000  miss 0.200  north +0.000  east -0.200  spread 0.000  precision 0.010  \
@@ -457,18 +379,14 @@ stake: PASS  $figures  tolerance 0.300
 stake: PASS  $figures  tolerance 9223372036854775.807"
 
 # A measurement keeps its fixes and its counts, and takes or skips later ones by the new tolerance.
-lines="measure 2 20; fix 50100 50000 - 35; fix 50100 50000 - 12; tolerance 40; record
-  fix 50102 50000 - 35; record"
-check_arrivals "$lines" "seeking seeking seeking"
-check_records "$lines" "\
+check_arrivals_and_records "measure 2 20; fix 50100 50000 - 35; fix 50100 50000 - 12
+  tolerance 40; record; fix 50102 50000 - 35; record" "seeking seeking seeking" "\
 stake: measuring 1 of 2  skipped 1  restarts 0
 stake: FAIL  at 50.101 50.000  miss 0.101  north +0.000  east -0.101  spread 0.002  \
 precision 0.035  fixes 2  skipped 1  restarts 0  tolerance 0.040"
 
-lines="measure 2 20; fix 50012 50016 - 25; tolerance 20; fix 50012 50016 - 21
-  fix 50012 50016 - 20; record"
-check_arrivals "$lines" "seeking seeking seeking"
-check_records "$lines" "\
+check_arrivals_and_records "measure 2 20; fix 50012 50016 - 25; tolerance 20; fix 50012 50016 - 21
+  fix 50012 50016 - 20; record" "seeking seeking seeking" "\
 stake: FAIL  $stake  precision 0.025  fixes 2  skipped 1  restarts 0  tolerance 0.020"
 
 # A measurement warns exactly when a perfect finish would still fail. Each of these takes 4 steps,
@@ -485,16 +403,15 @@ awk 'BEGIN {
     for (i = 0; i < 5; i++) print "fix 0 0 - 0"
     print "record"
   }
-}' | "$replay" >"$scratch/shown"
-grep ^stake: "$scratch/shown" | paste - - | awk -F '\t' '{
-  is_warned = $1 ~ /  too imprecise to pass$/
-  if ($2 !~ (is_warned ? "^stake: FAIL" : "^stake: PASS")) {
-    print "This progress gave no true sign of its result:\n" $1 "\n" $2
-    exit 1
+}' | replay_to_scratch "measurements that take 4 steps, in every order"
+expect "comparing each warning with its result" "4096 measurements, some with a warning" "$(
+  grep ^stake: "$scratch/shown" | paste - - | awk -F '\t' '{
+    is_warned = $1 ~ /  too imprecise to pass$/
+    if ($2 !~ (is_warned ? "^stake: FAIL" : "^stake: PASS")) print "These disagree: " $0
+    warnings += is_warned
   }
-  warnings += is_warned
-}
-END { if (NR != 4096 || !warnings) exit 1 }'
+  END { print NR " measurements, " (warnings ? "some" : "none") " with a warning" }'
+)"
 
 # A measurement that holds a fix too imprecise for the tolerance says so, and carries on.
 doomed="corner 50000 50000 300 2; measure 3 20; fix 50000 50000 - 35; tolerance 30; record"
@@ -513,19 +430,19 @@ stake: measuring 1 of 3  skipped 0  restarts 0  too imprecise to pass
 stake: measuring 1 of 3  skipped 1  restarts 1"
 
 # Beginning again ends the warning too.
-lines="measure 3 20; fix 50000 50000 - 25; tolerance 0; record; measure 3 20; record"
-check_arrivals "$lines" "settling"
-check_records "$lines" "\
+check_arrivals_and_records "measure 3 20; fix 50000 50000 - 25; tolerance 0; record
+  measure 3 20; record" "settling" "\
 stake: measuring 1 of 3  skipped 0  restarts 0  too imprecise to pass
 stake: measuring 0 of 3  skipped 0  restarts 0"
 
 # A run of a million fixes, each better than the last, carries on under a tolerance that they meet.
 {
-  printf '%s\n' "$zone" "corner 5 5 $most 1000000"
+  printf '%s\n' "$small_zone" "corner 5 5 $most 1000000"
   seq -f "fix 5 5 - %.0f" 999999 -1 2
   printf '%s\n' "tolerance 999999" "fix 5 5 - 1" "fix 5 5 - 0"
-} | "$replay" >"$scratch/shown"
-[ "$(tail -n 2 "$scratch/shown" | awk '{ print $NF }' | paste -s -d ' ')" = "settling ARRIVED" ]
+} | replay_to_scratch "a run of a million fixes"
+expect "the end of a run of a million fixes" "settling ARRIVED" \
+  "$(tail -n 2 "$scratch/shown" | arrival_words)"
 
 # A tolerance's line is checked for its form, then for a corner, and then for its sign.
 check_stops "tolerance -1" "the tolerance is negative"
@@ -534,72 +451,27 @@ for rest in "" " 2.5" " 20 2" " -1 2" " 1 2 3 4" " -" " 9223372036854775808"; do
 done
 check "tolerance" 1 "replay: line 1: expected tolerance and a whole number"
 check "tolerance -1" 1 "replay: line 1: a corner has to come before a tolerance"
-check "$zone${lf}tolerance 20" 1 "replay: line 2: a corner has to come before a tolerance"
+check "$small_zone${lf}tolerance 20" 1 "replay: line 2: a corner has to come before a tolerance"
 check_bytes "${start}tolerance 2" 1 "replay: line 3: $no_ending"
 check_stops "tolerance 2@0" "the line has a zero byte"
 
 # A walk that can't be read, or whose output is lost, is a failure.
-check_fails() {
-  status=0
-  printed=$(timeout 30 "$replay" 2>&1 <"$1" >"$2") || status=$?
-  if [ "$status" != 1 ] || [ "$printed" != "replay: $3" ]; then
-    printf 'From %s to %s, it exited with %s, and printed:\n%s\n' "$1" "$2" "$status" "$printed"
-    exit 1
-  fi
-}
 check_fails "$here" /dev/null "Is a directory"
 if [ -c /dev/full ]; then check_fails "$here/walk.txt" /dev/full "No space left on device"; fi
 
-# Takes the bytes that can be read before a read fails, and the fixes that should be shown. The read
-# fails because the pipe is still open, and dd has told it not to wait for more.
-mkfifo "$scratch/pipe"
-check_failed_read() {
-  status=0
-  printed=$({
-    printf '%s' "$1" >&0
-    dd iflag=nonblock count=0 status=none
-    "$replay" 2>&1
-  } <>"$scratch/pipe") || status=$?
-  expected=$([ -z "$2" ] || printf '%s\n' "$2"; echo "replay: Resource temporarily unavailable")
-  if [ "$status" != 1 ] || [ "$printed" != "$expected" ]; then
-    printf 'A read failed after this:\n%s\n' "$1"
-    printf 'It exited with %s, and printed:\n%s\n' "$status" "$printed"
-    exit 1
-  fi
-}
-
 # The last precision was going to be 45, which is out of tolerance.
-check_failed_read "$zone
-corner 5 5 30 2
-fix 5 5 0 12
+check_failed_read "${small_start}fix 5 5 0 12
 fix 5 5 0 4" "\
   0.000 m  bearing   0.0  ahead   0.0  north  +0.000  east  +0.000  settling"
 
 # Wherever a read fails, just the fixes whose lines were whole are shown.
-whole_lines="" fixes=0
-while IFS= read -r line; do
-  shown=$(head -n "$fixes" "$here/walk.expected")
-  part=$line
-  while :; do
-    check_failed_read "$whole_lines$part" "$shown"
-    [ -n "$part" ] || break
-    part=${part%?}
-  done
-
-  whole_lines="$whole_lines$line
-"
-  case $line in fix*) fixes=$((fixes + 1)) ;; esac
-done <"$here/walk.txt"
+at_each_cut "$lf" check_failed_read
 
 # Wherever a write fails, the replay stops and says why, even if the walk has no end.
-endless_walk() {
-  printf '%s\n' "$zone" "corner 5 5 30 2"
-  yes "fix 5 5 0 0" 2>/dev/null || true
-}
 if [ -c /dev/full ]; then
   endless_walk | check_fails /dev/stdin /dev/full "No space left on device"
   for fixes in $(seq 120); do
-    { endless_walk | head -n $((2 + fixes)); echo "$zone"; } >"$scratch/walk"
+    { endless_walk | head -n $((2 + fixes)); echo "$small_zone"; } >"$scratch/walk"
     check_fails "$scratch/walk" /dev/full "No space left on device"
   done
 fi

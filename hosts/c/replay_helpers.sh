@@ -100,6 +100,17 @@ check() { check_bytes "$1$lf" "$2" "$3"; }
 # Takes a line, and why the replay should stop at it. The fix that follows mustn't be shown.
 check_stops() { check "$small_start$1${lf}fix 5 5 0 0" 1 "replay: line 3: $2"; }
 
+# Takes a zone's line and a corner's, and why the corner should be refused.
+check_corner() { check "$1$lf$2" 1 "replay: line 2: $3"; }
+
+# Takes a fix's line, and why it should be refused. The fixes on each side of it mustn't make a run.
+check_breaks_run() {
+  check "${start}fix 50003 50004 - 12$lf$1${lf}fix 50003 50004 - 12" 0 "\
+  0.005 m  bearing 216.9  no heading   north  -0.004  east  -0.003  settling
+refused: $2
+  0.005 m  bearing 216.9  no heading   north  -0.004  east  -0.003  settling"
+}
+
 # Takes the files to read and to write, and why the replay should fail.
 check_fails() { check_command 1 "replay: $3" replay_files "$1" "$2"; }
 

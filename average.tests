@@ -1,6 +1,5 @@
 import ./grid { max_coordinate_mm }
-
-fn point(easting_mm: Int, northing_mm: Int) -> Point { Point { easting_mm, northing_mm } }
+import ./helpers { point }
 
 fn sample(easting_mm: Int, northing_mm: Int, precision_mm: Int = 0) -> Sample {
   Sample { position: point(easting_mm, northing_mm), precision_mm }

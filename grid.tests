@@ -1,4 +1,4 @@
-fn point(easting_mm: Int, northing_mm: Int) -> Point { Point { easting_mm, northing_mm } }
+import ./helpers { point }
 
 const limit = max_coordinate_mm
 

@@ -1,9 +1,8 @@
 // These go through a Stakeout, as a controller does.
 
 import ./grid { Zone }
-import ./stakeout { Fix, FixWithoutHeading, Stakeout, Target }
-
-fn point(easting_mm: Int, northing_mm: Int) -> Point { Point { easting_mm, northing_mm } }
+import ./helpers { point, send }
+import ./stakeout { Stakeout, Target }
 
 const target = Target {
   zone: Zone { south_west: point(0, 0), north_east: point(100_000, 100_000) },
@@ -16,17 +15,6 @@ fn measuring(fix_count: Int, spread_limit_mm: Int) -> Stakeout {
   var stakeout = Stakeout.load(target)
   stakeout.measure(Plan { fix_count, spread_limit_mm })
   stakeout
-}
-
-// Returns the fix's arrival state as a word.
-fn Stakeout.send(edit self, easting: Int, northing: Int, heading: Int?, precision_mm: Int) -> Text {
-  position = point(easting, northing)
-  if heading is some(heading_tenths) {
-    @guide(Fix { position, heading_tenths, precision_mm }).arrival.name catch _ { "refused" }
-  } else {
-    fix = FixWithoutHeading { position, precision_mm }
-    @guide_without_heading(fix).arrival.name catch _ { "refused" }
-  }
 }
 
 fn Stakeout.stake(self) -> Stake {
@@ -49,11 +37,11 @@ test "the record has no measurement, then its progress, and then a result that s
   expect stakeout.record() == :no_measurement
 
   stakeout.measure(Plan { fix_count: 3, spread_limit_mm: 20 })
-  _ = stakeout.send(50_002, 50_003, 900, 12)
+  _ = send(edit stakeout, 50_002, 50_003, 900, 12)
   expect stakeout.record() == progress(1, 3)
 
-  _ = stakeout.send(50_004, 50_005, none, 14)
-  _ = stakeout.send(50_003, 50_004, none, 10)
+  _ = send(edit stakeout, 50_004, 50_005, none, 14)
+  _ = send(edit stakeout, 50_003, 50_004, none, 10)
   stake = Stake {
     passes: true,
     position: point(50_003, 50_004),
@@ -69,23 +57,23 @@ test "the record has no measurement, then its progress, and then a result that s
 
   expect stakeout.stake() == stake
 
-  _ = stakeout.send(each(53_000, 50_003, -1), 50_004, 0, 12)
+  _ = send(edit stakeout, each(53_000, 50_003, -1), 50_004, 0, 12)
   expect stakeout.stake() == stake
 }
 
 test "a stake passes exactly at the tolerance, and fails a millimetre over" {
   (precision_mm, passes) = each((25, true), (26, false))
   var stakeout = measuring(2, 20)
-  _ = stakeout.send(50_003, 50_004, none, precision_mm)
-  _ = stakeout.send(50_003, 50_004, none, 12)
+  _ = send(edit stakeout, 50_003, 50_004, none, precision_mm)
+  _ = send(edit stakeout, 50_003, 50_004, none, 12)
   expect stakeout.stake().passes == passes
 }
 
 test "a spread may reach its limit, and a millimetre more restarts" {
   var steady = measuring(2, 40), moved = measuring(2, 39)
   for easting in [50_020, 49_980] {
-    expect steady.send(easting, 50_000, none, 14) == "seeking"
-    expect moved.send(easting, 50_000, none, 14) == "seeking"
+    expect send(edit steady, easting, 50_000, none, 14) == "seeking"
+    expect send(edit moved, easting, 50_000, none, 14) == "seeking"
   }
 
   expect steady.stake().passes and steady.stake().spread_mm == 40
@@ -94,28 +82,30 @@ test "a spread may reach its limit, and a millimetre more restarts" {
 
 test "a fix from before the measurement counts toward arrival, and isn't averaged" {
   var stakeout = Stakeout.load(target)
-  expect stakeout.send(50_000, 50_000, 0, 12) == "settling"
+  expect send(edit stakeout, 50_000, 50_000, 0, 12) == "settling"
   stakeout.measure(Plan { fix_count: 2, spread_limit_mm: 5 })
-  expect stakeout.send(50_001, 49_999, 0, 12) == "arrived"
-  expect stakeout.send(50_002, 49_998, 0, 12) == "arrived"
+  expect send(edit stakeout, 50_001, 49_999, 0, 12) == "arrived"
+  expect send(edit stakeout, 50_002, 49_998, 0, 12) == "arrived"
   expect stakeout.stake().position == point(50_002, 49_998)
 }
 
 test "a refused or imprecise fix is only counted" {
   var stakeout = measuring(2, 20)
-  _ = stakeout.send(50_100, 50_000, 0, 30)
-  _ = stakeout.send(90_000, 90_000, 0, 31)
-  _ = stakeout.send(-1, 0, 0, 12)
-  _ = stakeout.send(50_100, 50_000, 3601, 12)
-  _ = stakeout.send(50_100, 50_000, none, -1)
+  _ = send(edit stakeout, 50_100, 50_000, 0, 30)
+  _ = send(edit stakeout, 90_000, 90_000, 0, 31)
+  _ = send(edit stakeout, -1, 0, 0, 12)
+  _ = send(edit stakeout, 50_100, 50_000, 3601, 12)
+  _ = send(edit stakeout, 50_100, 50_000, none, -1)
   expect stakeout.record() == progress(1, 2, skipped: 4)
 }
 
 test "a pole that creeps restarts, and the dropped fixes' precision goes with them" {
   var stakeout = measuring(3, 10)
-  _ = stakeout.send(50_000, 50_000, 0, 29)
-  _ = stakeout.send(-1, 0, 0, 12)
-  for northing in [50_006, 50_012, 50_012, 50_013] { _ = stakeout.send(50_000, northing, 0, 12) }
+  _ = send(edit stakeout, 50_000, 50_000, 0, 29)
+  _ = send(edit stakeout, -1, 0, 0, 12)
+  for northing in [50_006, 50_012, 50_012, 50_013] {
+    _ = send(edit stakeout, 50_000, northing, 0, 12)
+  }
 
   stake = stakeout.stake()
   expect stake.passes and stake.position == point(50_000, 50_012) and stake.worst_precision_mm == 12
@@ -124,14 +114,14 @@ test "a pole that creeps restarts, and the dropped fixes' precision goes with th
 
 test "beginning again discards the fixes and the counts" {
   var stakeout = measuring(each(2, 3), 5)
-  for easting in [-1, 0, 50_000, 50_000] { _ = stakeout.send(easting, 50_000, 0, 12) }
+  for easting in [-1, 0, 50_000, 50_000] { _ = send(edit stakeout, easting, 50_000, 0, 12) }
   stakeout.measure(Plan { fix_count: 1_000_000, spread_limit_mm: 0 })
   expect stakeout.record() == progress(0, 1_000_000)
 }
 
 test "a bad plan is refused, its count first, and the old measurement can still finish" {
   var stakeout = measuring(2, 20)
-  _ = stakeout.send(50_003, 50_004, 0, 12)
+  _ = send(edit stakeout, 50_003, 50_004, 0, 12)
 
   fix_count = each(1, 0, -1, 1_000_001, Int.min_value(), Int.max_value())
   spread_limit_mm = each(-1, Int.min_value())
@@ -140,7 +130,7 @@ test "a bad plan is refused, its count first, and the old measurement can still 
   expect stakeout.measure(Plan { fix_count: 2, spread_limit_mm }) fails :negative_spread_limit
   expect stakeout.record() == progress(1, 2)
 
-  _ = stakeout.send(50_003, 50_004, 0, 12)
+  _ = send(edit stakeout, 50_003, 50_004, 0, 12)
   expect stakeout.stake().passes
 }
 
@@ -149,14 +139,14 @@ test "a miss plus a huge precision doesn't overflow into a pass" {
   var stakeout = Stakeout.load(Target { ..target, tolerance_mm: most })
   stakeout.measure(Plan { fix_count: 2, spread_limit_mm: most })
   (precision_mm, passes) = each((most - 5, true), (most, false))
-  _ = stakeout.send(0, 0, none, precision_mm)
-  _ = stakeout.send(99_994, 99_992, none, 0)
+  _ = send(edit stakeout, 0, 0, none, precision_mm)
+  _ = send(edit stakeout, 99_994, 99_992, none, 0)
   expect stakeout.stake().miss_mm == 5 and stakeout.stake().passes == passes
 }
 
 test "a finished measurement gives the tolerance in force and its verdict, and is else the same" {
   var stakeout = measuring(2, 20)
-  for _ in 0..2 { _ = stakeout.send(50_012, 50_016, none, 14) }
+  for _ in 0..2 { _ = send(edit stakeout, 50_012, 50_016, none, 14) }
 
   stake = stakeout.stake()
   for (tolerance_mm, passes) in [(34, true), (33, false), (0, false), (Int.max_value(), true)] {
@@ -167,21 +157,21 @@ test "a finished measurement gives the tolerance in force and its verdict, and i
 
 test "a wider tolerance takes later fixes, and doesn't bring back a skipped one" {
   var stakeout = measuring(2, 20)
-  for precision_mm in [35, 12] { _ = stakeout.send(50_100, 50_000, none, precision_mm) }
+  for precision_mm in [35, 12] { _ = send(edit stakeout, 50_100, 50_000, none, precision_mm) }
   stakeout.set_tolerance(40)
   expect stakeout.record() == progress(1, 2, skipped: 1)
 
-  _ = stakeout.send(50_102, 50_000, none, 35)
+  _ = send(edit stakeout, 50_102, 50_000, none, 35)
   expect stakeout.stake().position == point(50_101, 50_000)
 }
 
 test "a narrower tolerance skips later fixes, and keeps a held one that it would have skipped" {
   var stakeout = measuring(2, 20)
-  _ = stakeout.send(50_000, 50_000, none, 25)
+  _ = send(edit stakeout, 50_000, 50_000, none, 25)
   stakeout.set_tolerance(20)
   expect stakeout.record() == progress(1, 2, is_too_imprecise: true)
 
-  for precision_mm in [21, 20] { _ = stakeout.send(50_000, 50_000, none, precision_mm) }
+  for precision_mm in [21, 20] { _ = send(edit stakeout, 50_000, 50_000, none, precision_mm) }
 
   stake = stakeout.stake()
   expect not stake.passes and stake.worst_precision_mm == 25 and stake.skipped == 1
@@ -286,8 +276,8 @@ test "the record agrees with a plain model, and arrival with a twin that never m
       :fixes(readings) => for reading in readings {
         (easting, northing) = (50_000 + reading.east, 50_000 + reading.north)
         heading: Int? = if reading.has_heading { 900 } else { none }
-        expect stakeout.send(easting, northing, heading, reading.precision)
-          == twin.send(easting, northing, heading, reading.precision)
+        expect send(edit stakeout, easting, northing, heading, reading.precision)
+          == send(edit twin, easting, northing, heading, reading.precision)
         sent.push((reading, tolerance_mm))
       }
     }

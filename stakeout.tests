@@ -1,6 +1,5 @@
 import ./grid { max_coordinate_mm }
-
-fn point(easting_mm: Int, northing_mm: Int) -> Point { Point { easting_mm, northing_mm } }
+import ./helpers { point, send }
 
 const utm = Zone { south_west: point(0, 0), north_east: point(1_000_000_000, 10_000_000_000) }
 const corner = point(500_000_000, 4_650_000_000)
@@ -118,19 +117,26 @@ test "a target that's wrong in several ways gets the first reason" {
 }
 
 // What each fix of a walk gets, as words. The fixes at `without_heading` are sent with no heading.
-fn arrivals(walk: [Fix], fixes_needed: Int = 3, without_heading: [Int] = []) -> Text {
-  var stakeout = Stakeout.load(Target { ..target, fixes_needed }), words = List<Text>()
+fn Stakeout.send_all(edit self, walk: [Fix], without_heading: [Int] = []) -> Text {
+  var words = List<Text>()
   for i, fix in walk {
-    word = if without_heading.has(i) {
-      stakeout.guide_without_heading(fix.without_heading()).arrival.name catch _ { "refused" }
-    } else {
-      stakeout.guide(fix).arrival.name catch _ { "refused" }
-    }
-
-    words.push(word)
+    heading: Int? = if without_heading.has(i) { none } else { fix.heading_tenths }
+    at = fix.position
+    words.push(send(edit self, at.easting_mm, at.northing_mm, heading, fix.precision_mm))
   }
 
   words.join(" ")
+}
+
+// Sends a walk to a corner that has just been loaded.
+fn arrivals(walk: [Fix], fixes_needed: Int = 3, without_heading: [Int] = []) -> Text {
+  var stakeout = Stakeout.load(Target { ..target, fixes_needed })
+  stakeout.send_all(walk, without_heading)
+}
+
+// Sends fixes on the corner, so that each one's precision is all that counts against the tolerance.
+fn Stakeout.stand(edit self, precisions: [Int]) -> Text {
+  @send_all(precisions.map(precision_mm => fix_at(0, 0, precision_mm: precision_mm)))
 }
 
 const good = fix_at(3, 4, precision_mm: 10)
@@ -209,17 +215,6 @@ test "arrival agrees with a plain model" (
 
   expect arrivals(walk, fixes_needed) == expected.join(" ")
   expect arrivals(walk, fixes_needed, without_heading) == expected.join(" ")
-}
-
-// Sends fixes on the corner, so that each one's precision is all that counts against the tolerance.
-// Returns what they get, as words.
-fn Stakeout.stand(edit self, precisions: [Int]) -> Text {
-  var words = List<Text>()
-  for precision_mm in precisions {
-    words.push(@guide(fix_at(0, 0, precision_mm: precision_mm)).arrival.name catch _ { "refused" })
-  }
-
-  words.join(" ")
 }
 
 test "a run carries on under a tolerance that its fixes are within, which applies at once" {

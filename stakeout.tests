@@ -303,6 +303,22 @@ test "a fix that has left the run can't cost an arrival later" {
   }
 }
 
+// A plain model of a run of fixes on the corner, which keeps the precision of every one.
+data PlainRun { tolerance_mm: Int, precisions: List<Int> = [] }
+
+fn PlainRun.add(edit self, precision: Int) {
+  if 0 <= precision <= @tolerance_mm { @precisions.push(precision) } else { @precisions.clear() }
+}
+
+fn PlainRun.set_tolerance(edit self, tolerance_mm: Int) {
+  @tolerance_mm = tolerance_mm
+  if @precisions.find_last_where(precision => precision > tolerance_mm) is some(at) {
+    @precisions.remove_range(0, at + 1)
+  }
+}
+
+fn PlainRun.size(self) -> Int { @precisions.size }
+
 type Tolerance = Int where -1 <= it <= 24
 type Step = fixes(List<Precision>) | tolerance(Tolerance)
 
@@ -310,28 +326,23 @@ test "through changes of tolerance, arrival agrees with a model that keeps every
   steps: List<Step>,
   fixes_needed: FixesNeeded,
 ) {
-  var stakeout = Stakeout.load(Target { ..target, fixes_needed }), tolerance_mm = 30
-
-  // The precision of each fix in the run.
-  var run = List<Int>()
+  var stakeout = Stakeout.load(Target { ..target, fixes_needed })
+  var run = PlainRun { tolerance_mm: 30 }
   for step in steps {
     match step {
       :tolerance(next) if next < 0 => expect stakeout.set_tolerance(next) fails :negative_tolerance
       :tolerance(next) => {
         stakeout.set_tolerance(next)
-        tolerance_mm = next
-        if run.find_last_where(precision => precision > next) is some(at) {
-          run.remove_range(0, at + 1)
-        }
+        run.set_tolerance(next)
       }
       :fixes(precisions) => for precision in precisions {
-        if 0 <= precision <= tolerance_mm { run.push(precision) } else { run.clear() }
+        run.add(precision)
         expect stakeout.stand([precision])
           == if precision < 0 {
             "refused"
-          } else if run.size >= fixes_needed {
+          } else if run.size() >= fixes_needed {
             "arrived"
-          } else if precision <= tolerance_mm {
+          } else if precision <= run.tolerance_mm {
             "settling"
           } else {
             "seeking"
@@ -360,25 +371,20 @@ test "however many fixes are needed, a count only falls when a fix is taken out 
   legs: List<(Nearest, Length, Margin, Margin)>,
   fixes_needed: ManyFixes,
 ) {
-  var tolerance_mm = 120
-  var stakeout = Stakeout.load(Target { ..target, tolerance_mm, fixes_needed })
-
-  // The precision of each fix in the run.
-  var run = List<Int>()
+  var stakeout = Stakeout.load(Target { ..target, tolerance_mm: 120, fixes_needed })
+  var run = PlainRun { tolerance_mm: 120 }
   for (nearest, length, first, second) in legs {
     approach = List.filled_by(length, i => nearest + length - i)
     _ = stakeout.stand(approach)
-    for precision in approach {
-      if precision <= tolerance_mm { run.push(precision) } else { run.clear() }
-    }
+    for precision in approach { run.add(precision) }
 
     for margin in [first, second] {
-      before = stakeout.count_shown()
+      (before, size_before) = (stakeout.count_shown(), run.size())
       tolerance_mm = max(nearest + length + margin, 0)
       stakeout.set_tolerance(tolerance_mm)
-      if run.find_last_where(precision => precision > tolerance_mm) is some(at) {
-        run.remove_range(0, at + 1)
-        expect min(run.size, min(before, 32)) <= stakeout.count_shown() <= min(run.size, before)
+      run.set_tolerance(tolerance_mm)
+      if run.size() < size_before {
+        expect min(run.size(), min(before, 32)) <= stakeout.count_shown() <= min(run.size(), before)
       } else {
         expect stakeout.count_shown() == before
       }

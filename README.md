@@ -30,7 +30,7 @@ exactly between two lines can't be told from a whole one.
 Load a corner, and then call `guide` once for each fix that has a heading. The generated stakeout.h
 has every type, and the reasons for which a corner or a fix is refused.
 
-```c
+```c program
 #include <stdio.h>
 #include "stakeout.h"
 
@@ -59,6 +59,8 @@ int main(void) {
 }
 ```
 
+Each of the later C examples carries on from that program, and goes just before its last brace.
+
 | Field of the answer | What it holds |
 |-|-|
 | `distance_mm` | The distance to the corner, rounded up |
@@ -70,7 +72,7 @@ int main(void) {
 Many receivers give no heading while they stand still. For such a fix, call `guide_without_heading`
 in place of `guide`. No value of `heading_tenths` means "none".
 
-```c
+```c without-heading
 stakeout_FixWithoutHeading still = {.position = fix.position, .precision_mm = 14};
 stakeout_GuidanceWithoutTurnOrBadFix bare =
     stakeout_Stakeout_guide_without_heading(&stakeout, &still);
@@ -95,7 +97,7 @@ later fixes are taken, with or without a heading, until it holds that many. One 
 too imprecise is skipped. If one would put the spread over the limit, the pole has moved, so the
 earlier fixes are dropped. This walk averages 3 fixes, with a limit of 20 mm.
 
-```walk
+```text measuring-walk
 zone 0 0 100000 100000
 corner 50000 50000 30 2
 record
@@ -109,7 +111,7 @@ record
 
 Each fix shows its usual line, and each `record` shows one of these, with lengths in metres:
 
-```records
+```text measuring-records
 stake: none
 stake: measuring 1 of 3  skipped 0  restarts 0
 stake: PASS  at 50.003 50.004  miss 0.005  north -0.004  east -0.003  spread 0.002  precision 0.014  fixes 3  skipped 0  restarts 0  tolerance 0.030
@@ -117,40 +119,28 @@ stake: PASS  at 50.003 50.004  miss 0.005  north -0.004  east -0.003  spread 0.0
 
 A controller calls `measure`, sends fixes as usual, and calls `record` whenever it likes.
 
-```c
-#include <stdio.h>
-#include "stakeout.h"
+```c measure
+stakeout_Plan plan = {.fix_count = 3, .spread_limit_mm = 20};
+stakeout_NothingOrBadPlan begun = stakeout_Stakeout_measure(&stakeout, &plan);
+if (begun.kind != stakeout_NothingOrBadPlan_ok) return 1;  // begun.failed says why.
 
-int main(void) {
-  stakeout_Target target = {
-      .zone.south_west = {.easting_mm = 0, .northing_mm = 0},
-      .zone.north_east = {.easting_mm = 100000, .northing_mm = 100000},
-      .corner = {.easting_mm = 50000, .northing_mm = 50000},
-      .tolerance_mm = 30,
-      .fixes_needed = 2,
-  };
-  stakeout_StakeoutOrBadTarget loaded = stakeout_Stakeout_load(&target);
-  if (loaded.kind != stakeout_StakeoutOrBadTarget_ok) return 1;
-  stakeout_Stakeout stakeout = loaded.ok;
-
-  stakeout_Plan plan = {.fix_count = 3, .spread_limit_mm = 20};
-  stakeout_NothingOrBadPlan begun = stakeout_Stakeout_measure(&stakeout, &plan);
-  if (begun.kind != stakeout_NothingOrBadPlan_ok) return 1;  // begun.failed says why.
-
-  stakeout_Point positions[] = {{50002, 50003}, {50004, 50005}, {50003, 50004}};
-  for (int i = 0; i < 3; i++) {
-    stakeout_FixWithoutHeading fix = {.position = positions[i], .precision_mm = 14};
-    stakeout_Stakeout_guide_without_heading(&stakeout, &fix);  // Show its answer as usual.
-  }
-
-  // While its kind is stakeout_Record_measuring, record.measuring says how far it has got.
-  stakeout_Record record = stakeout_Stakeout_record(&stakeout);
-  if (record.kind != stakeout_Record_finished) return 1;
-
-  // Prints "PASS, miss 5 mm".
-  stakeout_Stake stake = record.finished;
-  printf("%s, miss %lld mm\n", stake.passes ? "PASS" : "FAIL", (long long)stake.miss_mm);
+stakeout_Point positions[] = {
+    {500000002, 4650000003},
+    {500000004, 4650000005},
+    {500000003, 4650000004},
+};
+for (int i = 0; i < 3; i++) {
+  stakeout_FixWithoutHeading on_stake = {.position = positions[i], .precision_mm = 14};
+  stakeout_Stakeout_guide_without_heading(&stakeout, &on_stake);  // Show its answer as usual.
 }
+
+// While its kind is stakeout_Record_measuring, record.measuring says how far it has got.
+stakeout_Record record = stakeout_Stakeout_record(&stakeout);
+if (record.kind != stakeout_Record_finished) return 1;
+
+// Prints "PASS, miss 5 mm".
+stakeout_Stake stake = record.finished;
+printf("%s, miss %lld mm\n", stake.passes ? "PASS" : "FAIL", (long long)stake.miss_mm);
 ```
 
 | Field of the result | What it holds |
@@ -177,36 +167,22 @@ that leans. And a frozen receiver, which repeats its last fix, looks like a stea
 `set_tolerance` gives the loaded corner a new tolerance, at any time. It lasts until it's changed
 again or a corner is loaded, and a negative one is refused. In a walk, the line is `tolerance MM`.
 
-```c
-#include <stdio.h>
-#include "stakeout.h"
+```c set-tolerance
+// These are the first 2 of the 3 fixes that are needed.
+stakeout_FixWithoutHeading nearby = {.position = {500000003, 4650000004}, .precision_mm = 12};
+stakeout_Stakeout_guide_without_heading(&stakeout, &nearby);
+stakeout_Stakeout_guide_without_heading(&stakeout, &nearby);
 
-int main(void) {
-  stakeout_Target target = {
-      .zone.south_west = {.easting_mm = 0, .northing_mm = 0},
-      .zone.north_east = {.easting_mm = 100000, .northing_mm = 100000},
-      .corner = {.easting_mm = 50000, .northing_mm = 50000},
-      .tolerance_mm = 30,
-      .fixes_needed = 2,
-  };
-  stakeout_StakeoutOrBadTarget loaded = stakeout_Stakeout_load(&target);
-  if (loaded.kind != stakeout_StakeoutOrBadTarget_ok) return 1;
-  stakeout_Stakeout stakeout = loaded.ok;
+// The tolerance should have been 20 mm.
+stakeout_NothingOrBadTarget set = stakeout_Stakeout_set_tolerance(&stakeout, 20);
+if (set.kind != stakeout_NothingOrBadTarget_ok) return 1;  // The old one still applies.
 
-  stakeout_FixWithoutHeading fix = {.position = {50003, 50004}, .precision_mm = 12};
-  stakeout_Stakeout_guide_without_heading(&stakeout, &fix);  // This is the first of the 2.
+stakeout_GuidanceWithoutTurnOrBadFix third =
+    stakeout_Stakeout_guide_without_heading(&stakeout, &nearby);
+if (third.kind != stakeout_GuidanceWithoutTurnOrBadFix_ok) return 1;
 
-  // The tolerance should have been 20 mm.
-  stakeout_NothingOrBadTarget set = stakeout_Stakeout_set_tolerance(&stakeout, 20);
-  if (set.kind != stakeout_NothingOrBadTarget_ok) return 1;  // The old one still applies.
-
-  stakeout_GuidanceWithoutTurnOrBadFix answer =
-      stakeout_Stakeout_guide_without_heading(&stakeout, &fix);
-  if (answer.kind != stakeout_GuidanceWithoutTurnOrBadFix_ok) return 1;
-
-  // Prints "arrived", since the first fix is within 20 mm too.
-  puts(answer.ok.arrival == stakeout_Arrival_arrived ? "arrived" : "not yet");
-}
+// Prints "arrived", since the first two fixes are within 20 mm too.
+puts(third.ok.arrival == stakeout_Arrival_arrived ? "arrived" : "not yet");
 ```
 
 - A narrower tolerance takes the latest fix that's outside it out of the run toward arrival, with
@@ -301,7 +277,7 @@ No call allocates, frees or panics, whatever numbers it's given, and each always
   C's too, a hundred-millionth of a degree each side of all 3600 edges between bearings.
 - That more than the latest 32 fixes of a run usually still count, where a narrower tolerance takes
   out an earlier one.
-- The built library as C sees it. test/hosts.sh makes a release, runs the three whole programs
+- The built library as C sees it. test/hosts.sh makes a release, runs the examples
   above, and checks a million random fixes, with and without headings, and the record after each,
   among changes of tolerance, while it counts calls to the allocator. It needs `cc` with a GNU-style
   linker, and GNU coreutils.

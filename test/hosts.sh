@@ -5,40 +5,56 @@ set -eu
 build=$(mktemp -d)
 trap 'rm -rf "$build"' EXIT
 
-# Only a release's header says what was proved. A controller's programmer relies on that, so no
-# claim there should come with a caveat, such as that it says nothing.
-stet release --lib c stakeout.stet -o "$build"
-grep -q 'Claims proved' "$build/stakeout.h"
-if grep -A 5 -e 'Limits of those proofs' -e 'not proved:' "$build/stakeout.h"; then exit 1; fi
+fail() {
+  echo "$1" >&2
+  exit 1
+}
 
 compile() {
   cc -O2 -Wall -Wextra -Werror -iquote "$build" "$@" "$build/libstakeout.a" -pthread -lm
 }
 
-# Takes the word after a fence in README.md, and which of the blocks with that word to print.
+# Prints the block of README.md that has this name after its fence and its language.
 readme_block() {
-  awk -v fence='```'"$1" -v n="$2" \
-    '/^```$/ && inside { exit } inside; $0 == fence && ++seen == n { inside = 1 }' README.md
+  awk -v name="$1" '/^```$/ && inside { exit } inside; /^```/ && $2 == name { inside = 1 }
+    END { if (!inside) { print "README.md has no block named " name >"/dev/stderr"; exit 1 } }' \
+    README.md
 }
 
-# Controllers are written like README.md's first example, so it has to go on working as it is.
-readme_block c 1 >"$build/example.c"
-compile "$build/example.c" -o "$build/example"
-[ "$("$build/example")" = "5000 mm, turn -126.9" ]
+# Takes the name of the C file in $build. It has to print just what its comments say that it prints.
+check_example() {
+  compile "$build/$1.c" -o "$build/$1"
+  "$build/$1" >"$build/printed" || fail "README.md's example \"$1\" exited with $?."
+  sed -n 's|.*// Prints "\([^"]*\)".*|\1|p' "$build/$1.c" | diff - "$build/printed" ||
+    fail "README.md's example \"$1\" doesn't print what it says."
+}
 
-readme_block c 3 >"$build/measure.c"
-compile "$build/measure.c" -o "$build/measure"
-[ "$("$build/measure")" = "PASS, miss 5 mm" ]
+# Only a release's header says what was proved. A controller's programmer relies on that, so no
+# claim there should come with a caveat, such as that it says nothing.
+stet release --lib c stakeout.stet -o "$build"
+grep -q 'Claims proved' "$build/stakeout.h" || fail "The header lists no proved claims."
+if grep -A 5 -e 'Limits of those proofs' -e 'not proved:' "$build/stakeout.h"; then
+  fail "The header has a caveat."
+fi
 
-readme_block c 4 >"$build/tolerance.c"
-compile "$build/tolerance.c" -o "$build/tolerance"
-[ "$("$build/tolerance")" = "arrived" ]
+# Controllers are written like README.md's program, so it has to go on working as it is.
+readme_block program >"$build/program.c"
+check_example program
+
+# Every other C example goes just before that program's last brace.
+if grep -n '^```c *$' README.md; then fail "That example in README.md needs a name."; fi
+for name in $(awk '$1 == "```c" && $2 != "program" { print $2 }' README.md); do
+  { sed '$d' "$build/program.c"; readme_block "$name"; echo "}"; } >"$build/$name.c"
+  check_example "$name"
+done
 
 compile hosts/c/replay.c -o "$build/replay"
 sh hosts/c/replay_test.sh "$build/replay"
-readme_block records 1 >"$build/records"
-readme_block walk 1 | "$build/replay" >"$build/shown"
-grep ^stake: "$build/shown" | diff "$build/records" -
+
+readme_block measuring-walk >"$build/walk"
+readme_block measuring-records >"$build/records"
+"$build/replay" <"$build/walk" >"$build/shown"
+grep ^stake: "$build/shown" | diff "$build/records" - || fail "README.md shows other records."
 
 compile hosts/c/long_walk_test.c -o "$build/long_walk_test" \
   -Wl,--wrap=malloc,--wrap=calloc,--wrap=realloc,--wrap=free

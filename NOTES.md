@@ -24,21 +24,13 @@
 
 ## Other rules
 ### The library
-- A zone's edges are part of it, and its limits may be negative or equal.
-- A heading of 3600 is north. Headings have to be from grid north, and not magnetic or true north.
 - No earlier heading is used in place of a missing one.
-- A stated precision of 0 is taken at its word. If a receiver says 0 for "unknown", the controller
-  mustn't pass that on.
-- "In a row" means in consecutive calls. Fixes carry no time, so the library can't see an outage or
-  a repeated fix.
-- Loading a corner, even the same one, starts the count again. The controller does that after an
-  outage.
 - Rule 2's late arrival only happens if the run has at some point had 34 fixes that were each worse
   than all the later ones, as on a long, steady approach. It can then undo an arrival, even if the
   fix that's taken out is older than all those that I need.
 - A measurement begins whether or not I've arrived, and takes fixes however far they are from the
   corner.
-- A restart drops the earlier fixes' precisions with them. The counts of skips and restarts carry on.
+- A restart drops the earlier fixes' precisions too, but the counts of skips and restarts carry on.
 - Once a measurement holds its count of fixes, later fixes change nothing in it, not even its skips.
 - Only a finished measurement has a position or a verdict. Its offsets, like its miss, are from the
   rounded position.
@@ -50,10 +42,7 @@
   it has four whole numbers, and otherwise "expected a keyword and four whole numbers".
 - A number may have a sign, so `-0` is a heading. A lone `-` is unreadable anywhere but in place of
   a fix's heading. A missing bearing is shown as `-`.
-- A `tolerance` line shows nothing.
-- A refused fix is shown, and the walk goes on. The replay stops with exit code 1 at a refused
-  corner, tolerance or measurement, a failed read or write, or a line that it can't read, such as
-  one with a zero byte, or a comment that goes on after a CR.
+- A line can't be read if it has a zero byte, or is a comment that goes on after a CR.
 - Anything after a walk's last LF, even a blank, stops the replay with "the line has no ending".
   That comes before any other fault in the line's text, but a failed read keeps its own reason. An
   empty walk succeeds.

@@ -1,34 +1,80 @@
 # Stakeout
 
-A library that a C field controller calls on each position fix, to guide a surveyor to a property
-corner. It gives the distance, the bearing, the turn to make, the offsets to walk, and whether the
-surveyor has arrived. Once the stake is in, it measures where that stands, and whether it passes. It
-never touches the heap.
+Stakeout is a library that guides a surveyor to a lost property corner. The surveyor carries a
+satellite receiver, and a handheld computer, called a field controller, whose program is written in
+C. The controller calls the library with each position that the receiver reports. It gets back the
+distance, the bearing, the turn to make, the offsets to walk, and whether the surveyor has arrived.
+Once the stake is in, the library measures where that stands, and whether it passes. It never
+touches the heap.
+
+## The words that it uses
+
+- A **position** is an easting and a northing on a map grid, in whole millimetres.
+- A **fix** is one report from the receiver. It has a position, a precision, and usually a heading.
+- Its **precision** is how far off the receiver says that position may be. A precision of 0 is taken
+  at its word, so if a receiver says 0 for "unknown", the controller mustn't pass that on.
+- Its **heading** is the way that the surveyor faces, in tenths of a degree clockwise from grid
+  north, and not from magnetic or true north. Both 0 and 3600 are north.
+- A **zone** is the rectangle of the grid that the work is in, including its edges. Its limits may
+  be negative or equal. A corner or a fix that's outside it is refused.
+- A fix is within the **tolerance** if its distance from the corner plus its precision is no more
+  than that.
+- A **run** is the latest fixes in a row that are within the tolerance. The surveyor has **arrived**
+  while it has as many as the controller asked for. One fix that's refused or out of tolerance ends
+  the run, and the count starts again.
+- A **walk** is a log of a corner and its fixes, as text that can be replayed.
 
 ## Try it
 
-This builds the library, and replays [a short walk](hosts/c/walk.txt) through
-[a small C caller](hosts/c/replay.c).
+These commands build the library, and replay [a short walk](hosts/c/walk.txt) through
+[a small C caller](hosts/c/replay.c). Run them in this folder.
 
     stet release --lib c stakeout.stet -o dist/c
     cc -O2 -iquote dist/c hosts/c/replay.c dist/c/libstakeout.a -pthread -o dist/replay
     dist/replay < hosts/c/walk.txt
 
-It prints a line for each fix. These are the first and the last:
+The replay prints a line for each fix. This walk needs a run of 3 fixes within 30 mm. Its sixth fix
+is close to the corner, but too imprecise to count.
 
-      5.000 m  bearing 323.1  left  126.9  north  +4.000  east  -3.000  seeking
-      0.000 m  bearing 180.0  ahead   0.0  north  +0.000  east  +0.000  ARRIVED
+```text sample-output
+  5.000 m  bearing 323.1  left  126.9  north  +4.000  east  -3.000  seeking
+  2.500 m  bearing 323.1  ahead   0.0  north  +2.000  east  -1.500  seeking
+  0.361 m  bearing 326.3  right   6.3  north  +0.300  east  -0.200  seeking
+  0.150 m  bearing 180.0  right 180.0  north  -0.150  east  +0.000  seeking
+  0.010 m  bearing 216.9  right  36.9  north  -0.008  east  -0.006  settling
+  0.005 m  bearing 216.9  right  36.9  north  -0.004  east  -0.003  seeking
+refused: the fix is outside the zone
+  0.005 m  bearing 216.9  right  36.9  north  -0.004  east  -0.003  settling
+  0.003 m  bearing 116.6  left   63.4  north  -0.001  east  +0.002  settling
+  0.000 m  bearing 180.0  ahead   0.0  north  +0.000  east  +0.000  ARRIVED
+```
 
-A fix with a lone `-` for its heading has none, and shows `no heading` in place of a turn.
+Each line of a walk is blank, a comment that begins with `#`, or one of these. The numbers are whole
+ones, with lengths in millimetres and headings in tenths of a degree.
+
+| Line | What it does |
+|-|-|
+| `zone MIN_EASTING MIN_NORTHING MAX_EASTING MAX_NORTHING` | It sets the zone for the corners that come after it. |
+| `corner EASTING NORTHING TOLERANCE FIXES_NEEDED` | It loads a corner, which the lines below all need. |
+| `fix EASTING NORTHING HEADING PRECISION` | It shows the guidance for a fix. One with a lone `-` for its heading has none, and shows `no heading` in place of a turn. |
+| `tolerance TOLERANCE` | It changes the loaded corner's tolerance, and shows nothing. |
+| `measure COUNT SPREAD_LIMIT` | It begins to measure the stake. |
+| `record` | It shows that measurement's progress or result. |
+
+A refused fix is shown, and the walk goes on. The replay stops, and exits with 1, at any other
+refusal, a line that it can't read, or a failed read or write.
 
 Every line of a walk has to end in LF or CR LF. If the last one doesn't, the log may have been cut
 off, so the replay reports that line instead of acting on it, and exits with 1. A log that's cut
-exactly between two lines can't be told from a whole one.
+exactly between two lines can't be told from a whole one. Nor can a log that's cut off and later
+added to, as when a controller restarts. There, a precision of 45 that was cut to 4 can be read as
+4, and show a false arrival.
 
 ## Call it
 
 Load a corner, and then call `guide` once for each fix that has a heading. The generated stakeout.h
-has every type, and the reasons for which a corner or a fix is refused.
+has every type, and the reasons for which a corner or a fix is refused. This program is built in the
+same way as replay.c.
 
 ```c program
 #include <stdio.h>
@@ -59,8 +105,6 @@ int main(void) {
 }
 ```
 
-Each of the later C examples carries on from that program, and goes just before its last brace.
-
 | Field of the answer | What it holds |
 |-|-|
 | `distance_mm` | The distance to the corner, rounded up |
@@ -70,7 +114,8 @@ Each of the later C examples carries on from that program, and goes just before 
 | `arrival` | `seeking` if distance plus precision exceeds the tolerance, `settling` until `fixes_needed` fixes in a row are within it, and then `arrived` |
 
 Many receivers give no heading while they stand still. For such a fix, call `guide_without_heading`
-in place of `guide`. No value of `heading_tenths` means "none".
+in place of `guide`. No value of `heading_tenths` means "none". This example, like each later one
+in C, carries on from the program above, and goes just before its last brace.
 
 ```c without-heading
 stakeout_FixWithoutHeading still = {.position = fix.position, .precision_mm = 14};
@@ -90,12 +135,17 @@ A `stakeout_Stakeout` is a small struct that needs no freeing. Use only one that
 and from one thread at a time. A refused corner leaves the one that you already have as it was, so
 stop sending fixes to that, or it will lead to the previous corner.
 
+"In a row" means in consecutive calls. Fixes carry no time, so the library can't see an outage or a
+repeated fix. After an outage, load the corner again, which starts the count afresh.
+
 ## Measure the stake
 
-Hold the pole on the stake, and begin a measurement with a count of fixes and a spread limit. The
-later fixes are taken, with or without a heading, until it holds that many. One that's refused or
-too imprecise is skipped. If one would put the spread over the limit, the pole has moved, so the
-earlier fixes are dropped. This walk averages 3 fixes, with a limit of 20 mm.
+Hold the receiver's pole on the stake, and begin a measurement with a count of fixes and a limit on
+their spread, which is how far apart they may be in easting or in northing. The later fixes are
+taken, with or without a heading, until it holds that many. One that's refused or too imprecise is
+skipped. If one would put the spread over the limit, the pole has moved, so the earlier fixes are
+dropped. The result is the fixes' mean, and its miss is how far that is from the corner. This walk
+averages 3 fixes, with a limit of 20 mm.
 
 ```text measuring-walk
 zone 0 0 100000 100000
@@ -165,7 +215,7 @@ that leans. And a frozen receiver, which repeats its last fix, looks like a stea
 ## Change the tolerance
 
 `set_tolerance` gives the loaded corner a new tolerance, at any time. It lasts until it's changed
-again or a corner is loaded, and a negative one is refused. In a walk, the line is `tolerance MM`.
+again or a corner is loaded, and a negative one is refused.
 
 ```c set-tolerance
 // These are the first 2 of the 3 fixes that are needed.
@@ -190,7 +240,7 @@ puts(third.ok.arrival == stakeout_Arrival_arrived ? "arrived" : "not yet");
   any that the whole run is within.
 - The count is exact up to 32, since the library can't keep every fix. If `fixes_needed` is more,
   and a narrower tolerance takes a fix out of the run, arrival may be late. It's never early, and
-  the latest 32 good fixes still count.
+  the latest 32 fixes that stay in the run still count.
 - A measurement keeps its fixes and its counts, and later fixes are taken or skipped by the new
   tolerance. The verdict is by the tolerance in force when the record is read. So a result that
   holds a fix whose precision alone exceeds a narrower tolerance is a fail.
@@ -204,17 +254,19 @@ arrival off until the next fix, and call `record` again.
 
 ## What's proved
 
-Arrival:
+Stet's prover has checked each of these rules for every input.
+
+### Arrival
 
 - Arrival is never reported while distance plus stated precision exceeds the tolerance.
 - A fix counts toward arrival if it was accepted, and is within the tolerance that it came under and
   every one since. Arrival is reported only when the last `fixes_needed` fixes since `load` all
   count.
 - It's always reported then, with one exception. If `fixes_needed` is over 32, and a narrower
-  tolerance has taken a fix out of the run, arrival may be late. The latest 32 good fixes still
-  count, and so does each one after that change, until another takes a fix out.
+  tolerance has taken a fix out of the run, arrival may be late. The latest 32 fixes that stay in
+  the run still count, and so does each one after that change, until another takes a fix out.
 
-Guidance:
+### Guidance
 
 - The distance is the true one, rounded up to a millimetre, with no overflow anywhere in the zone.
 - Each offset is right to a hundredth of a millimetre.
@@ -225,7 +277,7 @@ Guidance:
 - A fix with no heading never gets a turn, and exactly on the corner it gets no bearing. Otherwise,
   leaving out a heading that's in range changes no guidance, for that fix or a later one.
 
-Measuring:
+### Measuring
 
 - A stake passes exactly when its miss plus the worst precision of its fixes is at most the
   tolerance in force. Its result gives all three, so the verdict always agrees with them.
@@ -238,13 +290,15 @@ Measuring:
 - Beginning again, or loading a corner, discards the old measurement.
 - Measuring changes no guidance and no arrival state.
 
-Changing the tolerance:
+### Changing the tolerance
 
 - The corner, the zone, `fixes_needed`, and a measurement's fixes and counts stay as they were.
   Later fixes and verdicts go by the new tolerance.
 - No change raises the count toward arrival, so a fix that has stopped counting never counts again.
 - A wider tolerance leaves the count as it is. So does any that the whole run is within, however
   many fixes are needed. Giving the one that's already in force changes nothing.
+
+### Refusals
 
 These are the only reasons for a refusal, and the first that applies is given:
 
@@ -256,33 +310,37 @@ These are the only reasons for a refusal, and the first that applies is given:
   That changes nothing.
 - A new tolerance is refused if it's negative. That changes nothing either.
 
+### Every call
+
 No call allocates, frees or panics, whatever numbers it's given, and each always returns.
 
 ## Where the proofs stop
 
-- They're about the Stet source, and trust the compiler and the processor's floating point.
+- The proofs are about the Stet source, and trust the compiler and the processor's floating point.
 - The controller has to pass valid pointers, and leave as much stack as stakeout.h says.
 - They take each fix at its word. A receiver that's farther off than its stated precision can still
   cause a false arrival or a false pass.
 - They hold for a `stakeout_Stakeout` that `load` returned, and that only the library's calls have
-  changed since. One that C has zeroed or overwritten isn't covered. It can refuse good fixes,
-  report a false arrival or a false pass, or abort the controller.
+  changed since. One that C has zeroed or overwritten isn't covered, and the library doesn't check
+  for that. It can refuse good fixes, report a false arrival or a false pass, or abort the
+  controller.
 - A bearing is judged by a table of sines and cosines, which Stet's `to_radians`, `sin` and `cos`
   work out when the library is built. The proof takes those as right, and the code's own table uses
   `to_radians` too. proofs/direction.stet has its steps.
 
 ## What's only tested
 
-- That bearings agree with `atan2`, both Stet's and C's. Those sines and cosines are checked against
-  C's too, a hundred-millionth of a degree each side of all 3600 edges between bearings.
-- That more than the latest 32 fixes of a run usually still count, where a narrower tolerance takes
-  out an earlier one.
-- The built library as C sees it. test/hosts.sh makes a release, runs the examples
+- Tests compare the bearings with `atan2`, both Stet's and C's. They check the table of sines and
+  cosines against C's too, a hundred-millionth of a degree each side of all 3600 edges between
+  bearings.
+- Where a narrower tolerance takes an early fix out of a run, more than the latest 32 usually still
+  count. That's only tested.
+- The built library, as C sees it, is only tested. test/hosts.sh makes a release, runs the examples
   above, and checks a million random fixes, with and without headings, and the record after each,
   among changes of tolerance, while it counts calls to the allocator. It needs `cc` with a GNU-style
   linker, and GNU coreutils.
-- The C caller: the sample walks, how it shows every turn, a fix with no heading and a record, a
-  measurement of a million fixes, changes of tolerance, each refusal, and where it stops, including
-  when a walk is cut off at any byte, or a read or a write fails partway.
+- The replay is only tested. Its tests cover the sample walks, how it shows every turn, a fix with
+  no heading and a record, a measurement of a million fixes, changes of tolerance, each refusal, and
+  where it stops, including when a walk is cut off at any byte, or a read or a write fails partway.
 
 To check all of it, run `stet prove --thorough`, and then `stet test --thorough --scripts`.

@@ -51,6 +51,10 @@ done
 compile hosts/c/replay.c -o "$build/replay"
 sh hosts/c/replay_test.sh "$build/replay"
 
+readme_block sample-output >"$build/sample"
+"$build/replay" <hosts/c/walk.txt >"$build/shown"
+diff "$build/sample" "$build/shown" || fail "README.md shows other guidance for the sample walk."
+
 readme_block measuring-walk >"$build/walk"
 readme_block measuring-records >"$build/records"
 "$build/replay" <"$build/walk" >"$build/shown"

@@ -382,6 +382,7 @@ fn Stakeout.follow(edit self, fix: AnyFix) -> GuidanceWithoutTurn {
 
   distance_mm = grid.distance_mm(fix.position, @target.corner)
   if distance_mm > @target.tolerance_mm - fix.precision_mm {
+    proof run_ends(old @fixes, fix, distance_mm, @target)
     @run.clear()
   } else {
     proof run_grows(@run.reaches, old @fixes, fix, distance_mm, @target)

@@ -20,6 +20,15 @@ proof fn run_grows(
   }
 }
 
+// A fix that's out of tolerance when it comes ends the run, whatever tolerance judges it later.
+proof fn run_ends(fixes: [SentFix], fix: AnyFix, distance_mm: Int, target: Target) {
+  require not is_within(fix.position, target.corner, distance_mm - 1)
+  require distance_mm > target.tolerance_mm - fix.precision_mm
+  claim is_run_of([], fixes + [fix.sent_to(target)], target)
+
+  square_grows(target.tolerance_mm - fix.precision_mm, distance_mm - 1)
+}
+
 proof fn narrowing_limits_count(fixes: [SentFix], cut_mm: Int, tolerance_mm: Int, target: Target) {
   require cut_mm >= 0
   claim run_length(narrowed(fixes, cut_mm), target.with_tolerance(tolerance_mm))

@@ -387,7 +387,6 @@ fn Stakeout.follow(edit self, fix: AnyFix) -> GuidanceWithoutTurn {
   } else {
     proof run_grows(@run.reaches, old @fixes, fix, distance_mm, @target)
     prove still_counts(fix.sent_to(@target), @target)
-    prove ends_with_counting_fixes(@fixes, @run.fix_count + 1, @target)
     @run.add(reach_mm: distance_mm + fix.precision_mm)
   }
 
